@@ -1,0 +1,99 @@
+// Reads trees in Newick notation, such as `(Allosaurus,(Velociraptor,Archaeopteryx));`.
+import scan { Scanner }
+
+// The leaves from `from` up to but not including `to`, which one pair of parentheses encloses.
+pub data Span { from: Size, to: Size }
+
+// A tree as the file has it, with its leaves in the order that they were written.
+pub data WrittenTree { leaves: List<Text>, spans: List<Span> }
+
+const word_ends = ascii_set("()[]',:; \t\r\n")
+
+// Reads every tree in the text. Fails with a `scan.ParseError`.
+pub fn read_trees(text: Str) -> List<WrittenTree> {
+  var input = scan.new(text), trees = List<WrittenTree>()
+  while next_byte(edit input) is not none { trees.push(read_tree(edit input)) }
+  trees
+}
+
+// Reads one tree and its semicolon. It doesn't recurse, so a tree may be of any depth.
+pub fn read_tree(edit input: Scanner) -> WrittenTree {
+  var leaves = List<Text>(), spans = List<Span>(), open = List<Size>()
+  loop {
+    while eat(edit input, "(") { open.push(leaves.size) }
+    leaves.push(read_name(edit input))
+    skip_length(edit input)
+
+    while open.last() is some(from) and eat(edit input, ")") {
+      spans.push(Span { from, to: leaves.size })
+      _ = open.pop()
+      _ = read_label(edit input)  // A group's own label is a name or an earlier support value.
+      skip_length(edit input)
+    }
+
+    if open.is_empty() { break }
+    if not eat(edit input, ",") { fail input.error("expected , or )") }
+  }
+
+  if not eat(edit input, ";") { fail input.error("expected ; at the end of the tree") }
+  WrittenTree { leaves, spans }
+}
+
+fn read_name(edit input: Scanner) -> Text {
+  _ = next_byte(edit input)
+  start = input.offset()
+  name = read_label(edit input)
+  if name.is_blank() { fail input.error_at(start, "expected a species' name") }
+  if name.chars.any(c => c.is_unsafe_to_print()) {
+    fail input.error_at(start, "this name has a control character in it")
+  }
+
+  name
+}
+
+// Returns "" if there's no label. Outside quotes, an underscore stands for a space.
+fn read_label(edit input: Scanner) -> Text {
+  if next_byte(edit input) != '\'' { return input.eat_until_one_of(word_ends).replace("_", " ") }
+
+  start = input.offset()
+  var pieces = List<Text>()
+  while input.eat("'") {  // Two quotes in a row stand for one.
+    pieces.push(input.eat_until('\''))
+    if not input.eat("'") { fail input.error_at(start, "this quote is never closed") }
+  }
+
+  pieces.join("'")
+}
+
+fn skip_length(edit input: Scanner) {
+  if not eat(edit input, ":") { return }
+  _ = next_byte(edit input)
+  start = input.offset()
+  if input.eat_until_one_of(word_ends).to_float() is none {
+    fail input.error_at(start, "expected a branch length")
+  }
+}
+
+// Consumes the punctuation if it's the next token, and returns whether it was.
+fn eat(edit input: Scanner, punctuation: Str) -> Bool {
+  _ = next_byte(edit input)
+  input.eat(punctuation)
+}
+
+// Skips spaces and comments, and returns the byte that follows without consuming it.
+fn next_byte(edit input: Scanner) -> u8? {
+  while input.skip_to_token() == '[' { skip_comment(edit input) }
+  input.peek_byte()
+}
+
+// These comments nest, which the Scanner's own don't.
+fn skip_comment(edit input: Scanner) {
+  start = input.offset()
+  var depth = 0
+  loop {
+    c = input.next() else fail input.error_at(start, "this comment is never closed")
+    if c == '[' { depth += 1 }
+    if c == ']' { depth -= 1 }
+    if depth == 0 { return }
+  }
+}

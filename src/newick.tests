@@ -1,0 +1,42 @@
+fn problem(text: Str) -> Text {
+  _ = read_trees(text) catch e { return "{e.line}:{e.column} {e.message}" }
+  "none"
+}
+
+test "each pair of parentheses is a span of leaves" {
+  expect read_trees("(A,(B,C));\nD;") == [
+    WrittenTree {
+      leaves: ["A", "B", "C"],
+      spans: [Span { from: 1, to: 3 }, Span { from: 0, to: 3 }],
+    },
+    WrittenTree { leaves: ["D"], spans: [] },
+  ]
+}
+
+test "lengths, groups' labels, comments and spaces are ignored" {
+  expect read_trees(
+    "[a [nested] note] ( A:0.1 ,\r\n (B[&x=1,y=2]:1e-3, C : 2)95:3 )'the root':0 ; [end]"
+  ) == read_trees("(A,(B,C));")
+}
+
+test "names may be quoted, and an underscore outside quotes is a space" {
+  expect read_trees("(T._rex,'Ann''s (new) find','MOR_555',寐龙);")[0].leaves
+    == ["T. rex", "Ann's (new) find", "MOR_555", "寐龙"]
+}
+
+test "a mistake is reported with its place" {
+  expect problem("(A,B)") == "1:6 expected ; at the end of the tree"
+  expect problem("(A,B));") == "1:6 expected ; at the end of the tree"
+  expect problem("(A,B);\n((A,B);") == "2:7 expected , or )"
+  expect problem("(T rex,B);") == "1:4 expected , or )"
+  expect problem("(A,,B);") == "1:4 expected a species' name"
+  expect problem("();") == "1:2 expected a species' name"
+  expect problem("(A:long,B);") == "1:4 expected a branch length"
+  expect problem("(A,'B);") == "1:4 this quote is never closed"
+  expect problem("(A,B); [(A,B);") == "1:8 this comment is never closed"
+  expect problem("(A,'B\nC');") == "1:4 this name has a control character in it"
+}
+
+test "a tree may be very deep" {
+  expect read_trees("(".repeat(100_000) + "A" + ")".repeat(100_000) + ";")[0].spans.size == 100_000
+}
