@@ -1,0 +1,34 @@
+import ./samples { Sample, forest_of, group_of, letters }
+
+fn group_lists(trees: Forest) -> List<List<Text>> {
+  trees.trees.map(tree => tree.groups.map(group => letters(trees, group)).sorted()).sorted()
+}
+
+test "a tree has its model's groups, however it's written" (sample: Sample, order: u32) {
+  expect group_lists(forest_of(sample.written(order)))
+    == sample.models().map(tree => tree.groups().sorted()).sorted()
+}
+
+test "cutting species out leaves the groups of the smaller trees" (sample: Sample) {
+  trees = forest_of(sample.written())
+  removed = trees.names.filter(name => "BCG".contains(name)).join("")
+  expect group_lists(trees.without(group_of(trees, removed)))
+    == sample.models().filter_map(tree => tree.without(removed)?.groups().sorted()).sorted()
+}
+
+test "extra parentheses make no extra groups" {
+  expect forest_of("(((((A),B)),C));") == forest_of("((A,B),C);")
+}
+
+test "every tree has to have each species once" {
+  expect forest_of(" ") fails Problem.no_trees
+  expect forest_of("(A,(B,A));") fails Problem.repeated_species(1, "A")
+  expect forest_of("(A,B);(A,C);") fails Problem.extra_species(2, "C")
+  expect forest_of("(A,B,C);(A,B,C);(A,B);") fails Problem.missing_species(3, "C")
+}
+
+test "a name is found with spaces or underscores" {
+  trees = forest_of("(T._rex,'MOR_555');")
+  expect trees.find("T. rex") == 1 and trees.find("T._rex") == 1 and trees.find("MOR_555") == 0
+  expect trees.find("rex") fails Problem.unknown_species("rex")
+}

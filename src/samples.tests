@@ -1,0 +1,97 @@
+// Trees for the other tests. Species are single letters, so a group can be written as "ABC".
+import random
+import ./forest { Forest }
+import ./groups { Group }
+import ./newick
+
+pub fn forest_of(text: Str) -> Forest { Forest.of(newick.read_trees(text)) }
+
+pub fn letters(trees: Forest, group: Group) -> Text {
+  group.members().map(species => trees.names[species]).join("")
+}
+
+pub fn group_of(trees: Forest, names: Str) -> Group {
+  Group.of(names.chars.map(letter => trees.find("{letter}")))
+}
+
+// A plain model of a tree, which shares no code with the program.
+pub type Model = leaf(Text) | fork(List<Model>)
+
+pub fn Model.leaves(self) -> List<Text> {
+  match self {
+    :leaf(name) => [name]
+    :fork(children) => children.flat_map(child => child.leaves()).sorted()
+  }
+}
+
+// Lists the forks below the root.
+pub fn Model.groups(self) -> List<Text> {
+  :fork(children) = self else return []
+  var found = List<Text>()
+  for child in children {
+    if child is :fork(_) { found.push(child.leaves().join("")) }
+    found += child.groups()
+  }
+
+  found
+}
+
+pub fn Model.without(self, names: Str) -> Model? {
+  match self {
+    :leaf(name) => if names.contains(name) { none } else { self }
+    :fork(children) => {
+      left = children.filter_map(child => child.without(names))
+      if left.size > 1 { Model.fork(left) } else { left.first() }
+    }
+  }
+}
+
+// Writes the branches in a random order.
+fn Model.written(self, edit rng: random.Rng) -> Text {
+  match self {
+    :leaf(name) => name
+    :fork(children) => {
+      var parts = children.map(child => child.written(edit rng))
+      rng.shuffle(edit parts)
+      "({parts.join(",")})"
+    }
+  }
+}
+
+fn Model.with_leaf(self, name: Str, edit rng: random.Rng) -> Model {
+  choice = rng.below(8)
+  if self is :fork(children) and choice > 0 {
+    if choice == 1 { return :fork(children + [:leaf(name)]) }
+    var changed = copy children
+    at = rng.below(children.size)
+    changed[at] = children[at].with_leaf(name, edit rng)
+    return :fork(changed)
+  }
+
+  :fork([self, :leaf(name)])
+}
+
+type TreeCount = Int where 1 <= it <= 8
+type FixedCount = Int where 1 <= it <= 9
+type MovingCount = Int where 0 <= it <= 4
+
+// Describes trees that agree on some species, and place each of the others at random.
+pub data Sample { seed: u32, trees: TreeCount, fixed: FixedCount, moving: MovingCount }
+
+pub fn Sample.models(self) -> List<Model> {
+  var rng = random.new(@seed), backbone = Model.leaf("A")
+  for letter in "ACEGIKLMN"[1..@fixed].chars { backbone = backbone.with_leaf("{letter}", edit rng) }
+  List.filled_by(@trees, _ => {
+    var tree = backbone
+    for letter in "BDFH"[..@moving].chars { tree = tree.with_leaf("{letter}", edit rng) }
+    tree
+  })
+}
+
+// Each `order` writes the same trees, and their branches, in another order.
+pub fn Sample.written(self, order: u32 = 0) -> Text {
+  var rng = random.new(order)
+  var lines = @models().map(tree => "{tree.written(edit rng)};\n")
+  rng.shuffle(edit lines)
+  lines.join("")
+}
