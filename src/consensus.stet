@@ -2,7 +2,7 @@
 import ./forest { Tree }
 import ./groups { Group }
 
-type Percent = Decimal(4)
+pub type Percent = Decimal(4)
 
 // The least share of the trees that has to have a group.
 pub type Threshold = Percent where 0 <= it <= 100, "has to be a percentage from 0 to 100"
