@@ -5,6 +5,7 @@ import scan
 import system
 import ./consensus { Threshold }
 import ./forest { Forest }
+import ./groups { Group }
 import ./newick
 import ./report
 import ./summary { Summary }
@@ -14,23 +15,33 @@ data Options {
   file: cli.File?,            // the trees, in Newick notation; without it, standard input is read
   out: cli.File?,             // save the result in this file, instead of printing it
   threshold: Threshold = 50,  // the share of the trees that a group needs, besides more than half
+  specimens: List<Text>,      // show this species separately, with its possible homes
 }
 
 Options is cli.Cli {
-  file as "FILE", out as "-o --out", threshold as "-t --threshold PERCENT"
+  file as "FILE",
+  out as "-o --out",
+  threshold as "-t --threshold PERCENT",
+  specimens as "-s --specimen NAME"
 }
 
-type OutputIsInput {}
+table Misuse      | message: Str {
+  output_is_input | "--out would overwrite the trees"
+  nothing_left    | "--specimen names every species, which leaves no tree to draw"
+}
 
 fn run(options: Options) {
   if options.file is some(file)
       and options.out is some(out)
       and io.is_same_file(file.path(), out.path()) {
-    fail OutputIsInput {}
+    fail Misuse.output_is_input
   }
 
   trees = Forest.of(newick.read_trees(read_text(options.file)))
-  output = report.write(Summary.of(trees, options.threshold))
+  named = Group.of(options.specimens.map(name => trees.find(name)))
+  if named.has_all(trees.species) { fail Misuse.nothing_left }
+
+  output = report.write(Summary.of(trees, options.threshold, named))
   io.save_or_print(options.out?.path(), add => add(output))
 }
 
@@ -52,7 +63,7 @@ fn main() -> u8 {
       NotUtf8(_) => report_error(1, "the input isn't UTF-8 text")
       scan.ParseError(e) => report_error(1, "line {e.line}, column {e.column}: {e.message}")
       forest.Problem(problem) => report_error(1, problem.message())
-      OutputIsInput(_) => report_error(2, "--out would overwrite the trees")
+      Misuse(misuse) => report_error(2, misuse.message)
       io.Error(e) => report_error(2, "{e}")
     }
   }

@@ -38,6 +38,27 @@ test "the report shows the ladder with its counts" with scenarios {
   })
 }
 
+test "a named specimen is shown separately, with its homes" with scenarios {
+  expected = """
+    └─ [3]
+       ├─ D
+       └─ E
+
+    Possible homes of C:
+      2 of 3  beside A + B
+      1 of 3  beside A
+
+    """
+  with_tool(() => {
+    expect run_command("in -s C").stdout.ends_with(expected)
+    expect run_command("-s X", input: "((X,((A,B),(C,D))),E);").stdout
+      .ends_with("beside the 4 species of the smallest group with A and C\n")
+    expect run_command("in -s X") == refusal(1, "the trees have no species called \"X\"")
+    expect run_command("-s A -s B", input: "(A,B);")
+      == refusal(2, "--specimen names every species, which leaves no tree to draw")
+  })
+}
+
 test "the order of branches and trees changes nothing" (sample: Sample, order: u32) with scenarios {
   with_tool(() => {
     first = run_command("", input: sample.written())

@@ -1,8 +1,21 @@
 // Writes a summary as text, for a terminal.
+import ./homes { Wanderer }
 import ./summary { Summary }
 
 pub fn write(summary: Summary) -> Text {
-  "{summary.heading()}\n{summary.rule()}\n\n{outline(summary)}"
+  sections = summary.wanderers.map(wanderer => "\n{list_homes(summary, wanderer)}")
+  "{summary.heading()}\n{summary.rule()}\n\n{outline(summary)}{sections.join("")}"
+}
+
+fn list_homes(summary: Summary, wanderer: Wanderer) -> Text {
+  total = "{summary.tree_count}"
+  var text = "Possible homes of {summary.names_in(wanderer.members).join(" and ")}:\n"
+  for home in wanderer.homes {
+    count = "{home.count}".pad_start(total.size)
+    text.add("  {count} of {total}  {summary.describe(home.place)}\n")
+  }
+
+  text
 }
 
 fn outline(summary: Summary) -> Text {

@@ -2,17 +2,24 @@
 import ./consensus { Threshold }
 import ./forest { Forest }
 import ./groups { Group }
-import ./ladder { Ladder }
+import ./homes { Place, Wanderer }
+import ./ladder { Ladder, NodeId }
 
-pub data Summary { names: List<Text>, tree_count: Size, threshold: Threshold, ladder: Ladder }
+pub data Summary {
+  names: List<Text>,
+  tree_count: Size,
+  threshold: Threshold,
+  ladder: Ladder,
+  wanderers: List<Wanderer>,
+}
 
-pub fn Summary.of(trees: Forest, threshold: Threshold) -> Summary {
-  Summary {
-    names: trees.names,
-    tree_count: trees.trees.size,
-    threshold,
-    ladder: Ladder.of(trees, threshold),
-  }
+// The specimens that are `aside` are shown separately.
+pub fn Summary.of(trees: Forest, threshold: Threshold, aside: Group) -> Summary {
+  require not aside.has_all(trees.species)
+
+  ladder = Ladder.of(trees.without(aside), threshold)
+  wanderers = homes.find_wanderers(trees, aside, ladder)
+  Summary { names: trees.names, tree_count: trees.trees.size, threshold, ladder, wanderers }
 }
 
 pub fn Summary.names_in(self, group: Group) -> List<Text> {
@@ -32,4 +39,22 @@ pub fn Summary.rule(self) -> Text {
   }
 
   "A group's number is how many trees have it. It needs {needed} to be drawn ({reason})."
+}
+
+pub fn Summary.describe(self, place: Place) -> Text {
+  relatives = @describe_node(place.node)
+  match place.attachment {
+    :beside => "beside {relatives}"
+    :within => "somewhere among {relatives}"
+  }
+}
+
+// A large group is named by one species from each of two branches, which no other fork separates.
+fn Summary.describe_node(self, node: NodeId) -> Text {
+  names = @names_in(@ladder.nodes[node].members)
+  if names.size <= 3 { return names.join(" + ") }
+  if node == @ladder.root() { return "all {names.size} species in the tree" }
+
+  firsts = @ladder.children[node].map(child => @names_in(@ladder.nodes[child].members)[0])
+  "the {names.size} species of the smallest group with {firsts[0]} and {firsts[1]}"
 }
