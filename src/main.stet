@@ -9,6 +9,7 @@ import ./groups { Group }
 import ./newick
 import ./report
 import ./summary { Summary }
+import ./unstable
 
 // Combines competing evolutionary trees into one diagram of the groups that they agree on.
 data Options {
@@ -16,6 +17,7 @@ data Options {
   out: cli.File?,             // save the result in this file, instead of printing it
   threshold: Threshold = 50,  // the share of the trees that a group needs, besides more than half
   specimens: List<Text>,      // show this species separately, with its possible homes
+  no_search: Bool,            // don't search for unstable specimens
 }
 
 Options is cli.Cli {
@@ -41,7 +43,13 @@ fn run(options: Options) {
   named = Group.of(options.specimens.map(name => trees.find(name)))
   if named.has_all(trees.species) { fail Misuse.nothing_left }
 
-  output = report.write(Summary.of(trees, options.threshold, named))
+  aside = if options.no_search {
+    named
+  } else {
+    named.union(unstable.find(trees.without(named), options.threshold))
+  }
+
+  output = report.write(Summary.of(trees, options.threshold, aside))
   io.save_or_print(options.out?.path(), add => add(output))
 }
 

@@ -59,6 +59,16 @@ test "a named specimen is shown separately, with its homes" with scenarios {
   })
 }
 
+test "an unstable specimen is found unless the search is turned off" with scenarios {
+  input = "(((A,X),B),(C,D));((A,B),((C,X),D));"
+  with_tool(() => {
+    expect run_command("", input: input).stdout
+      .ends_with("Possible homes of X:\n  1 of 2  beside A\n  1 of 2  beside C\n")
+    expect run_command("--no-search", input: input).stdout
+      .ends_with("[root]\n├─ A\n├─ B\n├─ C\n├─ D\n└─ X\n")
+  })
+}
+
 test "the order of branches and trees changes nothing" (sample: Sample, order: u32) with scenarios {
   with_tool(() => {
     first = run_command("", input: sample.written())

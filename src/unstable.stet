@@ -1,0 +1,131 @@
+// Searches for the specimens that blur the consensus by jumping between branches.
+//
+// A consensus is judged by its clarity, which is the total of the drawn groups' counts. Leaving out
+// a stable species costs a group, while leaving out one that jumps lets groups that differed only
+// by it be counted as one. The search only chooses specimens: what's drawn is counted afresh.
+import bitset { BitSet }
+import parallel
+import ./consensus { Threshold }
+import ./forest { Forest, is_informative }
+import ./groups { Group }
+
+// Which trees have each group. This is much smaller than the trees, since they share most groups.
+type Census { species: Group, tree_count: Size, needed: Int, trees_with: Map<Group, BitSet> }
+
+// Species that might be left out together, and how much that would raise the clarity and lower the
+// conflict.
+type Suspect { members: Group, gain: Int, relief: Int }
+
+// Returns fewer than half the species, so that those that jump are a minority.
+pub fn find(trees: Forest, threshold: Threshold) -> Group {
+  census = Census.of(trees, threshold)
+  limit = (trees.species.count() - 1) / 2
+  var aside = Group.of([])
+  while improve(census, aside, limit) is some(better) { aside = better }
+  aside
+}
+
+// Returns a choice of at most `limit` species that gives a clearer consensus, if it finds one.
+fn improve(census: Census, aside: Group, limit: Int) -> Group? {
+  current = census.without(aside)
+  suspects = current.suspects(limit - aside.count())
+  worst = try suspects.max_by(suspect => suspect.gain)
+
+  // Specimens that jump across the same branches hide each other: nothing is gained until they're
+  // all gone. So besides the worst suspect alone, try as many as the limit allows.
+  choices = [
+    try_leaving_out(census, aside, [worst.members], limit),
+    try_leaving_out(census, aside, suspects.map(suspect => suspect.members), limit),
+  ]
+  best = try choices.max_by(choice => (census.without(choice).clarity(), -choice.count()))
+  if census.without(best).clarity() > current.clarity() { best } else { none }
+}
+
+// Leaves out the suspects that fit, in order, and then puts back all that do no harm.
+fn try_leaving_out(census: Census, already: Group, suspects: [Group], limit: Int) -> Group {
+  var aside = already, batches = List<Group>()
+  for suspect in suspects {
+    if aside.has_all(suspect) or aside.union(suspect).count() > limit { continue }
+    batches.push(suspect.without(aside))
+    aside = aside.union(suspect)
+  }
+
+  // The least suspicious go back first. Each return can make another harmless, so this repeats.
+  loop {
+    fewer = put_back(census, aside, batches.reversed() + singles(aside))
+    if fewer == aside { return aside }
+    aside = fewer
+  }
+}
+
+// Puts back each batch whose return doesn't lower the clarity, and returns what's still aside.
+fn put_back(census: Census, take aside: Group, batches: [Group]) -> Group {
+  var clarity = census.without(aside).clarity()
+  for batch in batches {
+    if not aside.has_any(batch) { continue }
+    clarity_with_batch = census.without(aside.without(batch)).clarity()
+    if clarity_with_batch >= clarity {
+      aside = aside.without(batch)
+      clarity = clarity_with_batch
+    }
+  }
+
+  aside
+}
+
+fn singles(group: Group) -> List<Group> { group.members().map(species => Group.of([species])) }
+
+fn Census.of(trees: Forest, threshold: Threshold) -> Census {
+  var trees_with = Map<Group, BitSet>()
+  for index, tree in trees.trees {
+    for group in tree.groups { trees_with.get_or_insert(group, BitSet.new()).add(index) }
+  }
+
+  tree_count = trees.trees.size
+  Census {
+    species: trees.species,
+    tree_count,
+    needed: consensus.count_needed(tree_count, threshold),
+    trees_with,
+  }
+}
+
+fn Census.without(self, removed: Group) -> Census {
+  species = @species.without(removed)
+  species_count = species.count()
+  var trees_with = Map<Group, BitSet>()
+  for group, trees in @trees_with {
+    rest = group.without(removed)
+    if is_informative(rest, species_count) {
+      trees_with.get_or_insert(rest, BitSet.new()).add_all(trees)
+    }
+  }
+
+  Census { species, tree_count: @tree_count, needed: @needed, trees_with }
+}
+
+fn Census.counts(self) -> List<Int> { @trees_with.map((_, trees) => trees.count()) }
+
+fn Census.clarity(self) -> Int { @counts().filter(count => count >= @needed).sum() }
+
+// Adds up, for each group, the pairs of trees that disagree about it.
+fn Census.conflict(self) -> Int { @counts().sum(count => count * (@tree_count - count)) }
+
+// Tests each species, and each drawn group of at most `room` species, which may jump as a whole.
+// Returns those that cause conflict, beginning with the most for each species.
+fn Census.suspects(self, room: Int) -> List<Suspect> {
+  drawn =
+    @trees_with.filter_map((group, trees) => if trees.count() >= @needed { group } else { none })
+  candidates = (singles(@species) + drawn).filter(group => group.count() <= room)
+  clarity = @clarity()
+  conflict = @conflict()
+  tested = parallel.map(candidates, members => {
+    rest = @without(members)
+    Suspect { members, gain: rest.clarity() - clarity, relief: conflict - rest.conflict() }
+  })
+
+  // Ties go by the members, so that the order of the trees has no say.
+  tested
+    .filter(suspect => suspect.relief > 0 or suspect.gain > 0)
+    .sorted_by(suspect => (-suspect.relief / suspect.members.count(), suspect.members))
+}
