@@ -18,6 +18,7 @@ pub type Problem =
   | extra_species(tree: Int, name: Text)
   | missing_species(tree: Int, name: Text)
   | unknown_species(name: Text)
+  | no_root(tree: Int)
 
 pub fn Problem.message(self) -> Text {
   match self {
@@ -25,11 +26,13 @@ pub fn Problem.message(self) -> Text {
     :repeated_species(tree, name) => "tree {tree} has \"{name}\" more than once"
     :extra_species(tree, name) => "tree {tree} has \"{name}\", which tree 1 lacks"
     :missing_species(tree, name) => "tree {tree} lacks \"{name}\", which tree 1 has"
+    :no_root(tree) => "tree {tree} is marked as unrooted, so name a species with --outgroup"
     :unknown_species(name) => "the trees have no species called \"{name}\""
   }
 }
 
-pub fn Forest.of(written: [WrittenTree]) -> Forest {
+// Without an outgroup, each tree keeps the root that it was written with.
+pub fn Forest.of(written: [WrittenTree], outgroup_name: Str? = none) -> Forest {
   // No tree is dropped, even if it repeats another.
   claim if succeeds { result.trees.size == written.size }
 
@@ -38,11 +41,15 @@ pub fn Forest.of(written: [WrittenTree]) -> Forest {
   var numbers = Map<Text, Species>()
   for species, name in names { numbers[name] = species }
   species = Group.of(numbers.values())
+  outgroup = outgroup_name.map(name => find_name(names, name))
 
   var trees = List<Tree>()
   for index, tree in written {
+    if tree.is_unrooted and outgroup is none { fail Problem.no_root(index + 1) }
     leaves = number_leaves(tree.leaves, numbers, index + 1)
-    trees.push(Tree.of(enclosed_groups(leaves, tree.spans), species))
+    var groups = enclosed_groups(leaves, tree.spans)
+    if outgroup is some(outsider) { groups = rooted_on(outsider, groups, species) }
+    trees.push(Tree.of(groups, species))
   }
 
   Forest { names, species, trees }
@@ -69,6 +76,14 @@ fn enclosed_groups(leaves: [Species], spans: [newick.Span]) -> List<Group> {
   spans.map(span => before[span.to].without(before[span.from]))
 }
 
+// Each branch splits the species in two, and its group is the side away from the outgroup.
+fn rooted_on(outgroup: Species, groups: [Group], species: Group) -> List<Group> {
+  claim every group in result { not group.has(outgroup) }
+
+  sides = groups + [Group.of([outgroup])]
+  sides.map(side => if side.has(outgroup) { species.without(side) } else { side })
+}
+
 // Whether a group says anything about a tree of this many species.
 pub fn is_informative(group: Group, species_count: Int) -> Bool {
   1 < group.count() < species_count
@@ -87,7 +102,9 @@ pub fn Forest.without(self, removed: Group) -> Forest {
   Forest { names: @names, species, trees }
 }
 
+pub fn Forest.find(self, name: Str) -> Species { find_name(@names, name) }
+
 // Finds a name that the user typed, in which an underscore may stand for a space as in a file.
-pub fn Forest.find(self, name: Str) -> Species {
-  @names.find(name) else @names.find(name.replace("_", " ")) else fail Problem.unknown_species(name)
+fn find_name(names: [Text], name: Str) -> Species {
+  names.find(name) else names.find(name.replace("_", " ")) else fail Problem.unknown_species(name)
 }

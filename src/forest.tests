@@ -32,3 +32,18 @@ test "a name is found with spaces or underscores" {
   expect trees.find("T. rex") == 1 and trees.find("T._rex") == 1 and trees.find("MOR_555") == 0
   expect trees.find("rex") fails Problem.unknown_species("rex")
 }
+
+test "with an outgroup, it doesn't matter where a tree was rooted" {
+  text = each(
+    "(O,(A,(B,(C,D))));",
+    "(O,A,(B,(C,D)));",
+    "[&U] (C,D,(B,(A,O)));",
+    "((O,A),(B,(D,C)));",
+    "(D,(C,(B,(O,A))));",
+  )
+  expect group_lists(Forest.of(newick.read_trees(text), "O")) == [["ABCD", "BCD", "CD"]]
+}
+
+test "an unrooted tree needs an outgroup" {
+  expect forest_of("[&R] (A,B,C); [&u] (A,B,C);") fails Problem.no_root(2)
+}

@@ -17,6 +17,7 @@ data Options {
   out: cli.File?,             // save the result in this file, instead of printing it
   threshold: Threshold = 50,  // the share of the trees that a group needs, besides more than half
   specimens: List<Text>,      // show this species separately, with its possible homes
+  outgroup: Text?,            // root every tree so that this species branches off first
   no_search: Bool,            // don't search for unstable specimens
 }
 
@@ -24,6 +25,7 @@ Options is cli.Cli {
   file as "FILE",
   out as "-o --out",
   threshold as "-t --threshold PERCENT",
+  outgroup as "--outgroup NAME",
   specimens as "-s --specimen NAME"
 }
 
@@ -39,7 +41,7 @@ fn run(options: Options) {
     fail Misuse.output_is_input
   }
 
-  trees = Forest.of(newick.read_trees(read_text(options.file)))
+  trees = Forest.of(newick.read_trees(read_text(options.file)), options.outgroup)
   named = Group.of(options.specimens.map(name => trees.find(name)))
   if named.has_all(trees.species) { fail Misuse.nothing_left }
 

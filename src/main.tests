@@ -69,6 +69,13 @@ test "an unstable specimen is found unless the search is turned off" with scenar
   })
 }
 
+test "an outgroup branches off first" with scenarios {
+  with_tool(() => {
+    expect run_command("in --outgroup E").stdout.contains("[root]\n├─ E\n└─ [3]\n   ├─ D\n")
+    expect run_command("in --outgroup X") == refusal(1, "the trees have no species called \"X\"")
+  })
+}
+
 test "the order of branches and trees changes nothing" (sample: Sample, order: u32) with scenarios {
   with_tool(() => {
     first = run_command("", input: sample.written())

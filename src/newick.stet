@@ -5,19 +5,30 @@ import scan { Scanner }
 pub data Span { from: Size, to: Size }
 
 // A tree as the file has it, with its leaves in the order that they were written.
-pub data WrittenTree { leaves: List<Text>, spans: List<Span> }
+pub data WrittenTree {
+  leaves: List<Text>,
+  spans: List<Span>,
+  is_unrooted: Bool = false,  // It's marked `[&U]`, so its outermost parentheses mean nothing.
+}
 
 const word_ends = ascii_set("()[]',:; \t\r\n")
 
 // Reads every tree in the text. Fails with a `scan.ParseError`.
 pub fn read_trees(text: Str) -> List<WrittenTree> {
   var input = scan.new(text), trees = List<WrittenTree>()
-  while next_byte(edit input) is not none { trees.push(read_tree(edit input)) }
+  while has_more(input) { trees.push(read_tree(edit input)) }
   trees
 }
 
+// Looks ahead in a copy of the Scanner, since `read_tree` has to see the comments before a tree.
+fn has_more(take input: Scanner) -> Bool { next_byte(edit input) is not none }
+
 // Reads one tree and its semicolon. It doesn't recurse, so a tree may be of any depth.
 pub fn read_tree(edit input: Scanner) -> WrittenTree {
+  start = input.offset()
+  _ = next_byte(edit input)
+  is_unrooted = input.text_since(start).upper_ascii().contains("[&U]")
+
   var leaves = List<Text>(), spans = List<Span>(), open = List<Size>()
   loop {
     while eat(edit input, "(") { open.push(leaves.size) }
@@ -36,7 +47,7 @@ pub fn read_tree(edit input: Scanner) -> WrittenTree {
   }
 
   if not eat(edit input, ";") { fail input.error("expected ; at the end of the tree") }
-  WrittenTree { leaves, spans }
+  WrittenTree { leaves, spans, is_unrooted }
 }
 
 fn read_name(edit input: Scanner) -> Text {
