@@ -7,13 +7,14 @@ import ./consensus { Threshold }
 import ./forest { Forest }
 import ./groups { Group }
 import ./newick
+import ./nexus
 import ./report
 import ./summary { Summary }
 import ./unstable
 
 // Combines competing evolutionary trees into one diagram of the groups that they agree on.
 data Options {
-  file: cli.File?,            // the trees, in Newick notation; without it, standard input is read
+  file: cli.File?,            // the trees, in Newick or NEXUS; without it, standard input is read
   out: cli.File?,             // save the result in this file, instead of printing it
   threshold: Threshold = 50,  // the share of the trees that a group needs, besides more than half
   specimens: List<Text>,      // show this species separately, with its possible homes
@@ -41,7 +42,7 @@ fn run(options: Options) {
     fail Misuse.output_is_input
   }
 
-  trees = Forest.of(newick.read_trees(read_text(options.file)), options.outgroup)
+  trees = Forest.of(read_trees(options.file), options.outgroup)
   named = Group.of(options.specimens.map(name => trees.find(name)))
   if named.has_all(trees.species) { fail Misuse.nothing_left }
 
@@ -57,9 +58,10 @@ fn run(options: Options) {
 
 type NotUtf8 {}
 
-fn read_text(file: cli.File?) -> Text {
-  text = io.reader_or_stdin(file?.path()).read_all().into_text() else fail NotUtf8 {}
-  text.trim_prefix("\u{feff}")  // Some Windows editors begin a file with this byte-order mark.
+fn read_trees(file: cli.File?) -> List<newick.WrittenTree> {
+  contents = io.reader_or_stdin(file?.path()).read_all().into_text() else fail NotUtf8 {}
+  text = contents.trim_prefix("\u{feff}")  // Some editors begin a file with this byte-order mark.
+  if nexus.is_nexus(text) { nexus.read_trees(text) } else { newick.read_trees(text) }
 }
 
 fn report_error(exit_code: u8, message: Str) -> u8 {

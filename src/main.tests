@@ -108,7 +108,11 @@ test "the result is saved whole or not at all" with scenarios {
 
 // Changes one byte of a valid input, or truncates the input there.
 test "damaged input is read or refused" (position: u16, new_byte: u8?) with scenarios {
-  var input = copy "[note] (('A a':1,B_b)9:2.5,C,D);((C,B_b),'A a',D);".bytes
+  valid = each(
+    "[note] (('A a':1,B_b)9:2.5,C,D);((C,B_b),'A a',D);",
+    "#NEXUS begin taxa; taxlabels A B; end; begin trees; translate x 'A'; tree t=(x,2); end;",
+  )
+  var input = copy valid.bytes
   index = Int(position) % input.size
   if new_byte is some(byte) { input[index] = byte } else { input.truncate(index) }
   with_tool(() => {

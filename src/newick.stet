@@ -50,7 +50,7 @@ pub fn read_tree(edit input: Scanner) -> WrittenTree {
   WrittenTree { leaves, spans, is_unrooted }
 }
 
-fn read_name(edit input: Scanner) -> Text {
+pub fn read_name(edit input: Scanner) -> Text {
   _ = next_byte(edit input)
   start = input.offset()
   name = read_label(edit input)
@@ -63,7 +63,7 @@ fn read_name(edit input: Scanner) -> Text {
 }
 
 // Returns "" if there's no label. Outside quotes, an underscore stands for a space.
-fn read_label(edit input: Scanner) -> Text {
+pub fn read_label(edit input: Scanner) -> Text {
   if next_byte(edit input) != '\'' { return input.eat_until_one_of(word_ends).replace("_", " ") }
 
   start = input.offset()
@@ -86,13 +86,13 @@ fn skip_length(edit input: Scanner) {
 }
 
 // Consumes the punctuation if it's the next token, and returns whether it was.
-fn eat(edit input: Scanner, punctuation: Str) -> Bool {
+pub fn eat(edit input: Scanner, punctuation: Str) -> Bool {
   _ = next_byte(edit input)
   input.eat(punctuation)
 }
 
 // Skips spaces and comments, and returns the byte that follows without consuming it.
-fn next_byte(edit input: Scanner) -> u8? {
+pub fn next_byte(edit input: Scanner) -> u8? {
   while input.skip_to_token() == '[' { skip_comment(edit input) }
   input.peek_byte()
 }
