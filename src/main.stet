@@ -8,6 +8,7 @@ import ./forest { Forest }
 import ./groups { Group }
 import ./newick
 import ./nexus
+import ./picture
 import ./report
 import ./summary { Summary }
 import ./unstable
@@ -20,6 +21,7 @@ data Options {
   specimens: List<Text>,      // show this species separately, with its possible homes
   outgroup: Text?,            // root every tree so that this species branches off first
   no_search: Bool,            // don't search for unstable specimens
+  svg: Bool,                  // draw a picture, which is also what an --out that ends in .svg gets
 }
 
 Options is cli.Cli {
@@ -28,6 +30,10 @@ Options is cli.Cli {
   threshold as "-t --threshold PERCENT",
   outgroup as "--outgroup NAME",
   specimens as "-s --specimen NAME"
+}
+
+fn Options.wants_picture(self) -> Bool {
+  @svg or (@out is some(out) and out.text().lower_ascii().ends_with(".svg"))
 }
 
 table Misuse      | message: Str {
@@ -52,7 +58,8 @@ fn run(options: Options) {
     named.union(unstable.find(trees.without(named), options.threshold))
   }
 
-  output = report.write(Summary.of(trees, options.threshold, aside))
+  summary = Summary.of(trees, options.threshold, aside)
+  output = if options.wants_picture() { picture.draw(summary) } else { report.write(summary) }
   io.save_or_print(options.out?.path(), add => add(output))
 }
 

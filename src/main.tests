@@ -76,6 +76,15 @@ test "an outgroup branches off first" with scenarios {
   })
 }
 
+test "a picture is printed or saved" with scenarios {
+  with_tool(() => {
+    image = run_command("in --svg").stdout
+    expect image.starts_with("<svg ") and image.ends_with("</svg>\n")
+    expect run_command("in -o tree.SVG") == CommandResult {}
+    expect read_file("tree.SVG") == image
+  })
+}
+
 test "the order of branches and trees changes nothing" (sample: Sample, order: u32) with scenarios {
   with_tool(() => {
     first = run_command("", input: sample.written())
