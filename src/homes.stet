@@ -15,6 +15,8 @@ pub data Home { place: Place, count: Int }
 // A specimen, or several that have the same home in every tree. The commonest home is first.
 pub data Wanderer { members: Group, homes: List<Home> }
 
+pub fn Wanderer.caption(self) -> Text { @homes.size.with_noun("possible home", "possible homes") }
+
 // `trees` has every species, and `ladder` has all but those that are `aside`.
 pub fn find_wanderers(trees: Forest, aside: Group, ladder: Ladder) -> List<Wanderer> {
   claim every wanderer in result { wanderer.homes.sum(home => home.count) == trees.trees.size }

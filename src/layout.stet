@@ -1,18 +1,37 @@
 // Decides where each part of the diagram goes, in pixels from its top left corner.
 import unicode
+import ./homes { Home }
 import ./ladder { Ladder }
 import ./summary { Summary }
 
 pub const name_font = 14
 pub const small_font = 11
 pub const name_gap = 7  // between a branch's tip and its name
+pub const marker_height = 16
+pub const card_padding = 10
+pub const card_line_height = 18
 const row_height = 28
+const marker_gap = 4
+const card_gap = 14
+const gutter = 50  // between the cards and the tree
 
 // The horizontal line that leads to a node. A fork or a name is at its right end.
 pub data Branch { left: Int, right: Int, y: Int }
 
-// There's one branch for each of the ladder's nodes.
-pub data Layout { branches: List<Branch>, width: Int, height: Int }
+// The badge at one of a wanderer's homes, and its center.
+pub data Marker { wanderer: Size, home: Home, x: Int, y: Int }
+
+// The box with a wanderer's names. Cards are left of the root, so their lines cross no species'
+// name.
+pub data Card { top: Int, width: Int, height: Int }
+
+pub data Layout {
+  branches: List<Branch>,  // one for each of the ladder's nodes
+  cards: List<Card>,       // one for each wanderer
+  markers: List<Marker>,
+  width: Int,
+  height: Int,
+}
 
 // The viewer chooses the font, so this is a generous estimate.
 pub fn text_width(text: Str, font_size: Int) -> Int {
@@ -26,22 +45,61 @@ pub fn text_width(text: Str, font_size: Int) -> Int {
   (tenths * font_size).ceil_div(10)
 }
 
+// There's room for the largest possible count.
+pub fn marker_width(summary: Summary) -> Int { text_width("{summary.tree_count}", small_font) + 10 }
+
 pub fn Layout.of(summary: Summary) -> Layout {
-  branches = place_branches(summary)
+  residents = homes_by_node(summary)
+  card_width = widest_card(summary)
+  branches = place_branches(
+    summary,
+    residents,
+    if summary.wanderers.is_empty() { 0 } else { card_width + gutter },
+  )
+  cards = place_cards(summary, branches, card_width)
+
+  species = summary.names_in(summary.ladder.nodes[summary.ladder.root()].members)
   tips = branches[0].right  // The first node is a species.
-  longest_name =
-    summary.names.map(name => text_width(name, name_font)).max() else panic("a tree has a species")
-  rows = summary.ladder.nodes[summary.ladder.root()].members.count()
-  Layout { branches, width: tips + name_gap + longest_name, height: rows * row_height }
+  var height = species.size * row_height
+  for card in cards { height = max(height, card.top + card.height) }
+
+  Layout {
+    markers: place_markers(residents, branches, marker_width(summary)),
+    branches,
+    cards,
+    width: tips + name_gap + widest(species, name_font),
+    height,
+  }
 }
 
-// A branch is as long as its labels need, and then the tips are lined up.
-fn place_branches(summary: Summary) -> List<Branch> {
+pub fn widest(texts: [Text], font_size: Int) -> Int {
+  texts.map(text => text_width(text, font_size)).max() else 0
+}
+
+// A wanderer's position in the summary, and one of its homes.
+type Resident = (Size, Home)
+
+// Lists each node's homes from left to right. Those within a fork come last, so as to be on it.
+fn homes_by_node(summary: Summary) -> List<List<Resident>> {
+  var residents = List.filled(summary.ladder.nodes.size, List<Resident>())
+  for index, wanderer in summary.wanderers {
+    for home in wanderer.homes { residents[home.place.node].push((index, home)) }
+  }
+
+  for edit here in residents {
+    here.sort_by(((_, home)) => home.place.attachment is :within)
+  }
+
+  residents
+}
+
+// A branch is as long as its count and its markers need, and then the tips are lined up.
+fn place_branches(summary: Summary, residents: [List<Resident>], left: Int) -> List<Branch> {
   ladder = summary.ladder
-  length = text_width("{summary.tree_count}", small_font) + 18
-  var branches = heights(ladder).map(y => Branch { left: 0, right: 0, y }), tips = 0
+  slot = marker_width(summary) + marker_gap
+  var branches = heights(ladder).map(y => Branch { left, right: left, y }), tips = left
   for step in ladder.outline() {
-    right = branches[step.node].left + length
+    right = branches[step.node].left + count_room(summary) + residents[step.node].size * slot
     branches[step.node].right = right
     for child in ladder.children[step.node] { branches[child].left = right }
     tips = max(tips, right)
@@ -68,4 +126,48 @@ fn heights(ladder: Ladder) -> List<Int> {
   }
 
   ys
+}
+
+// Returns how far along a branch its count begins, which clears a marker on the fork before it.
+pub fn count_indent(summary: Summary) -> Int { marker_width(summary).ceil_div(2) + 2 }
+
+fn count_room(summary: Summary) -> Int { count_indent(summary) + marker_width(summary) }
+
+fn place_markers(residents: [List<Resident>], branches: [Branch], width: Int) -> List<Marker> {
+  var markers = List<Marker>()
+  for node, here in residents {
+    var x = branches[node].right
+    if here.all(((_, home)) => home.place.attachment is :beside) { x -= width / 2 + marker_gap }
+    for (wanderer, home) in reverse here {
+      markers.push(Marker { wanderer, home, x, y: branches[node].y })
+      x -= width + marker_gap
+    }
+  }
+
+  markers
+}
+
+fn widest_card(summary: Summary) -> Int {
+  names = summary.wanderers.flat_map(wanderer => summary.names_in(wanderer.members))
+  captions = summary.wanderers.map(wanderer => wanderer.caption())
+  max(widest(names, name_font), widest(captions, small_font)) + 2 * card_padding
+}
+
+// Each card is level with the average of its homes, or as little below that as the others allow.
+fn place_cards(summary: Summary, branches: [Branch], width: Int) -> List<Card> {
+  var cards = summary.wanderers.map(wanderer => {
+    height = (wanderer.members.count() + 1) * card_line_height + card_padding
+    middle =
+      wanderer.homes.sum(home => branches[home.place.node].y * home.count) / summary.tree_count
+    Card { top: middle - height / 2, width, height }
+  })
+
+  var free = 0
+  for index in List.filled_by(cards.size, at => at).sorted_by(at => cards[at].top) {
+    edit card = cards[index]
+    card.top = max(card.top, free)
+    free = card.top + card.height + card_gap
+  }
+
+  cards
 }

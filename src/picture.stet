@@ -1,25 +1,32 @@
 // Draws a summary as an SVG image. It uses no stylesheet, which some drawing programs would drop.
 import markup
-import ./layout { Branch, Layout, name_font, name_gap, small_font, text_width }
+import ./layout {
+  Branch, Layout, card_line_height, card_padding, marker_height, name_font, name_gap, small_font,
+  text_width,
+}
 import ./summary { Summary }
 
 const paper = "#fffdf8"
 const ink = "#33302b"
 const faint_ink = "#6b655b"
 
+const specimen_colors: List<Text> = [
+  "#b8431a", "#17679e", "#23784d", "#8a469c", "#8a6a00", "#b02e66",
+]
+
 const margin = 28
 const heading_font = 20
 const note_font = 12
 const note_height = 18
+const bow = 56  // how far a dashed line is pulled out of the straight
 
 pub fn draw(summary: Summary) -> Text {
   placed = Layout.of(summary)
-  notes: List<Text> = [summary.rule()]
+  notes = legend(summary, placed)
   header_height = heading_font + (notes.size + 1) * note_height + 8
 
-  var inner_width = max(placed.width, text_width(summary.heading(), heading_font))
-  for note in notes { inner_width = max(inner_width, text_width(note, note_font)) }
-  width = inner_width + 2 * margin
+  header_width = max(text_width(summary.heading(), heading_font), layout.widest(notes, note_font))
+  width = max(header_width, placed.width) + 2 * margin
   height = header_height + placed.height + 2 * margin
 
   image: Html = """
@@ -29,13 +36,31 @@ pub fn draw(summary: Summary) -> Text {
     <rect x="{-margin}" y="{-margin}" width="{width}" height="{height}" fill="{paper}"/>
     {header(summary.heading(), notes)}
     <g transform="translate(0 {header_height})">
+    {dashed_lines(summary, placed)}
     {tree_lines(summary, placed.branches)}
     {tree_labels(summary, placed.branches)}
+    {markers(summary, placed)}
+    {cards(summary, placed)}
     </g>
     </svg>
 
     """
   image.xml()
+}
+
+fn legend(summary: Summary, placed: Layout) -> List<Text> {
+  var notes: List<Text> = [summary.rule()]
+  if not placed.cards.is_empty() {
+    notes.push(
+      "Groups are counted without the boxed specimens. A badge counts the trees that put one there."
+    )
+  }
+
+  if placed.markers.any(marker => marker.home.place.attachment is :within) {
+    notes.push("A hollow badge means somewhere inside that fork, but on no branch that's drawn.")
+  }
+
+  notes
 }
 
 fn header(heading: Str, notes: [Text]) -> Html {
@@ -73,7 +98,7 @@ fn tree_labels(summary: Summary, branches: [Branch]) -> Html {
     if summary.ladder.is_leaf(id) {
       names.push(label(branch.right + name_gap, branch.y + 5, summary.names_in(node.members)[0]))
     } else if summary.ladder.is_group(id) {
-      counts.push(label(branch.left + 9, branch.y - 5, "{node.count}"))
+      counts.push(count_label(branch.left + layout.count_indent(summary), branch.y - 5, node.count))
     }
   }
 
@@ -82,6 +107,97 @@ fn tree_labels(summary: Summary, branches: [Branch]) -> Html {
     {names}</g>
     <g id="counts" font-size="{small_font}" fill="{ink}">
     {counts}</g>
+    """
+}
+
+// The patch of paper keeps a dashed line from striking the number out.
+fn count_label(x: Int, baseline: Int, count: Int) -> Html {
+  width = text_width("{count}", small_font)
+  """
+    <rect x="{x - 1}" y="{baseline - 10}" width="{width}" height="12" fill="{paper}"/>
+    {label(x, baseline, "{count}")}
+    """
+}
+
+fn color_of(wanderer: Size) -> Str { specimen_colors[wanderer % specimen_colors.size] }
+
+// A line is heavier and darker the more trees it stands for. It's bowed, so that it can't run along
+// a branch.
+fn dashed_lines(summary: Summary, placed: Layout) -> Html {
+  var lines = List<Html>()
+  for marker in placed.markers {
+    card = placed.cards[marker.wanderer]
+    (x, y) = (card.width, card.top + card.height / 2)
+    sag = if marker.y > y + 2 * bow { -bow } else { bow }
+    controls = "{(x + marker.x) / 2} {y + sag} {marker.x - bow} {marker.y + sag}"
+    strength = (F64(marker.home.count) / F64(summary.tree_count)).sqrt()
+    lines.push("""
+      <path d="M{x} {y}C{controls} {marker.x} {marker.y}" stroke="{color_of(marker.wanderer)}"
+        stroke-width="{(0.6 + 2.0 * strength).to_fixed(1)}"
+        stroke-opacity="{(0.3 + 0.7 * strength).to_fixed(2)}"/>
+
+      """)
+  }
+
+  """
+    <g id="dashes" fill="none" stroke-dasharray="6 4">
+    {lines}</g>
+    """
+}
+
+fn markers(summary: Summary, placed: Layout) -> Html {
+  width = layout.marker_width(summary)
+  var badges = List<Html>()
+  for marker in placed.markers {
+    names = summary.names_in(summary.wanderers[marker.wanderer].members).join(" and ")
+    color = color_of(marker.wanderer)
+    (fill, text_color) = match marker.home.place.attachment {
+      :beside => (color, paper)
+      :within => (paper, color)
+    }
+
+    badges.push("""
+      <rect x="{marker.x - width / 2}" y="{marker.y - marker_height / 2}" width="{width}"
+        height="{marker_height}" rx="{marker_height / 2}" fill="{fill}" stroke="{color}">
+      <title>{names}: {summary.describe(marker.home.place)}</title></rect>
+      <text x="{marker.x}" y="{marker.y + 4}" fill="{text_color}"
+        pointer-events="none">{marker.home.count}</text>
+
+      """)
+  }
+
+  """
+    <g id="homes" font-size="{small_font}" font-weight="bold" text-anchor="middle">
+    {badges}</g>
+    """
+}
+
+fn cards(summary: Summary, placed: Layout) -> Html {
+  var parts = List<Html>()
+  for index, card in placed.cards {
+    wanderer = summary.wanderers[index]
+    parts.push("""
+      <rect y="{card.top}" width="{card.width}" height="{card.height}" rx="6"
+        fill="{color_of(index)}"/>
+
+      """)
+
+    var y = card.top + card_line_height + 1
+    for name in summary.names_in(wanderer.members) {
+      parts.push(label(card_padding, y, name))
+      y += card_line_height
+    }
+
+    parts.push("""
+      <text x="{card_padding}" y="{y - 1}" font-size="{small_font}"
+        font-style="normal">{wanderer.caption()}</text>
+
+      """)
+  }
+
+  """
+    <g id="specimens" font-size="{name_font}" font-style="italic" fill="{paper}">
+    {parts}</g>
     """
 }
 

@@ -26,3 +26,16 @@ test "the picture has each species and each group's count" {
 test "a name can't add markup" {
   expect texts(drawn("('<script>',R&D);"), "species") == ["&lt;script&gt;", "R&amp;D"]
 }
+
+test "a specimen is outside the tree, with a dashed line and a count for each home" {
+  image = drawn("(((A,X),B),C);(((A,X),B),C);((A,B),(C,X));", "X")
+  expect texts(image, "species") == ["A", "B", "C"]
+  expect texts(image, "specimens") == ["X", "2 possible homes"]
+  expect texts(image, "homes") == ["2", "1"]
+  expect layer(image, "dashes").count("<path") == 2
+}
+
+test "a hollow badge is explained if there is one" {
+  expect drawn("((A,B,X),C);", "X").contains("hollow")
+  expect not drawn("(((A,B),X),C);", "X").contains("hollow")
+}
