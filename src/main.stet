@@ -48,6 +48,11 @@ fn run(options: Options) {
     fail Misuse.output_is_input
   }
 
+  // Someone who writes 0.95 probably means 95.
+  if options.threshold < 50 {
+    Log.line("fossil-tree: a threshold below 50 percent has no effect")
+  }
+
   trees = Forest.of(read_trees(options.file), options.outgroup)
   named = Group.of(options.specimens.map(name => trees.find(name)))
   if named.has_all(trees.species) { fail Misuse.nothing_left }

@@ -85,11 +85,28 @@ test "a picture is printed or saved" with scenarios {
   })
 }
 
+test "the report says what leaving a specimen out gained" with scenarios {
+  with_tool(() => {
+    expect run_command("", input: "(((A,X),B),(C,D));((A,B),((C,X),D));").stdout.lines()[2]
+      == "The counts leave out 1 specimen. That gives 2 groups, against 0 with every species in."
+  })
+}
+
+test "a threshold below half gets a warning" with scenarios {
+  with_tool(() => {
+    expect run_command("in -t 0.95") == CommandResult {
+      stdout: run_command("in").stdout,
+      stderr: "fossil-tree: a threshold below 50 percent has no effect\n",
+    }
+  })
+}
+
 test "the order of branches and trees changes nothing" (sample: Sample, order: u32) with scenarios {
   with_tool(() => {
-    first = run_command("", input: sample.written())
+    arguments = each("", "--svg", "-t 100 --outgroup A")
+    first = run_command(arguments, input: sample.written())
     expect first.exit_code == 0
-    expect run_command("", input: sample.written(order)) == first
+    expect run_command(arguments, input: sample.written(order)) == first
   })
 }
 

@@ -49,10 +49,10 @@ pub fn draw(summary: Summary) -> Text {
 }
 
 fn legend(summary: Summary, placed: Layout) -> List<Text> {
-  var notes: List<Text> = [summary.rule()]
+  var notes = summary.notes()
   if not placed.cards.is_empty() {
     notes.push(
-      "Groups are counted without the boxed specimens. A badge counts the trees that put one there."
+      "Dashed lines lead to a specimen's possible homes. A badge is how many trees put it there."
     )
   }
 

@@ -4,7 +4,7 @@ import ./summary { Summary }
 
 pub fn write(summary: Summary) -> Text {
   sections = summary.wanderers.map(wanderer => "\n{list_homes(summary, wanderer)}")
-  "{summary.heading()}\n{summary.rule()}\n\n{outline(summary)}{sections.join("")}"
+  "{summary.heading()}\n{summary.notes().join("\n")}\n\n{outline(summary)}{sections.join("")}"
 }
 
 fn list_homes(summary: Summary, wanderer: Wanderer) -> Text {

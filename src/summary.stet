@@ -11,6 +11,7 @@ pub data Summary {
   threshold: Threshold,
   ladder: Ladder,
   wanderers: List<Wanderer>,
+  blurred_group_count: Size,  // how many groups would be drawn if no specimen were left out
 }
 
 // The specimens that are `aside` are shown separately.
@@ -19,7 +20,15 @@ pub fn Summary.of(trees: Forest, threshold: Threshold, aside: Group) -> Summary 
 
   ladder = Ladder.of(trees.without(aside), threshold)
   wanderers = homes.find_wanderers(trees, aside, ladder)
-  Summary { names: trees.names, tree_count: trees.trees.size, threshold, ladder, wanderers }
+  blurred_group_count = consensus.agreed_groups(trees.trees, threshold).size
+  Summary {
+    names: trees.names,
+    tree_count: trees.trees.size,
+    threshold,
+    ladder,
+    wanderers,
+    blurred_group_count,
+  }
 }
 
 pub fn Summary.names_in(self, group: Group) -> List<Text> {
@@ -30,7 +39,7 @@ pub fn Summary.heading(self) -> Text {
   "Consensus of {@tree_count.with_noun("tree", "trees")} of {@names.size} species"
 }
 
-pub fn Summary.rule(self) -> Text {
+fn Summary.rule(self) -> Text {
   needed = consensus.count_needed(@tree_count, @threshold)
   reason: Text = if @threshold > 50 {
     "at least {@threshold.text().without_trailing_zeros()}%"
@@ -39,6 +48,19 @@ pub fn Summary.rule(self) -> Text {
   }
 
   "A group's number is how many trees have it. It needs {needed} to be drawn ({reason})."
+}
+
+// Says what the numbers mean, and what difference it made to leave specimens out.
+pub fn Summary.notes(self) -> List<Text> {
+  if @wanderers.is_empty() { return [@rule()] }
+
+  specimens =
+    @wanderers.sum(wanderer => wanderer.members.count()).with_noun("specimen", "specimens")
+  groups = @ladder.outline().count(step => @ladder.is_group(step.node)).with_noun("group", "groups")
+  [
+    @rule(),
+    "The counts leave out {specimens}. That gives {groups}, against {@blurred_group_count} with every species in.",
+  ]
 }
 
 pub fn Summary.describe(self, place: Place) -> Text {
