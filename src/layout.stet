@@ -153,13 +153,14 @@ fn widest_card(summary: Summary) -> Int {
   max(widest(names, name_font), widest(captions, small_font)) + 2 * card_padding
 }
 
-// Each card is level with the average of its homes, or as little below that as the others allow.
+// Each card is a little below the average of its homes, or lower if another card is there, so that
+// its lines tend to slant across the branches.
 fn place_cards(summary: Summary, branches: [Branch], width: Int) -> List<Card> {
   var cards = summary.wanderers.map(wanderer => {
     height = (wanderer.members.count() + 1) * card_line_height + card_padding
     middle =
       wanderer.homes.sum(home => branches[home.place.node].y * home.count) / summary.tree_count
-    Card { top: middle - height / 2, width, height }
+    Card { top: middle + 2 * row_height - height / 2, width, height }
   })
 
   var free = 0

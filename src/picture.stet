@@ -121,15 +121,15 @@ fn count_label(x: Int, baseline: Int, count: Int) -> Html {
 
 fn color_of(wanderer: Size) -> Str { specimen_colors[wanderer % specimen_colors.size] }
 
-// A line is heavier and darker the more trees it stands for. It's bowed, so that it can't run along
-// a branch.
+// A line is heavier and darker the more trees it stands for. It's bowed, to meet its branch at
+// an angle.
 fn dashed_lines(summary: Summary, placed: Layout) -> Html {
   var lines = List<Html>()
   for marker in placed.markers {
     card = placed.cards[marker.wanderer]
     (x, y) = (card.width, card.top + card.height / 2)
-    sag = if marker.y > y + 2 * bow { -bow } else { bow }
-    controls = "{(x + marker.x) / 2} {y + sag} {marker.x - bow} {marker.y + sag}"
+    sag = if marker.y > y { -bow } else { bow }
+    controls = "{(x + marker.x) / 2} {y} {marker.x - bow} {marker.y + sag}"
     strength = (F64(marker.home.count) / F64(summary.tree_count)).sqrt()
     lines.push("""
       <path d="M{x} {y}C{controls} {marker.x} {marker.y}" stroke="{color_of(marker.wanderer)}"
