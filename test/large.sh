@@ -1,0 +1,25 @@
+#!/bin/sh
+# Runs the built program on 1,000 ladders of 300 species, in which five more specimens jump.
+set -eu
+
+awk 'BEGIN {
+  for (tree = 0; tree < 1000; tree++) {
+    for (s = 0; s < 300; s++) tip[s] = "S" s
+    for (x = 0; x < 5; x++) {
+      home = (int(tree / 4 ^ x) % 4) * 90 + x * 3
+      tip[home] = "(" tip[home] ",X" x ")"
+    }
+
+    text = tip[0]
+    for (s = 1; s < 300; s++) text = (tree + s) % 2 ? "(" text "," tip[s] ")" : "(" tip[s] "," text ")"
+    print text ";"
+  }
+}' > trees
+
+"$PROGRAM" trees > report
+test "$(sed -n 's/^Possible homes of //p' report | tr -d '\n')" = 'X0:X1:X2:X3:X4:'
+test "$(grep -c '\[1000\]$' report)" = 298
+grep -qx '   250 of 1000  beside S270' report
+
+"$PROGRAM" trees -o tree.svg
+test "$(sed -n '/<g id="dashes"/,/<\/g>/p' tree.svg | grep -c '<path')" = 20
