@@ -128,8 +128,7 @@ fn dashed_lines(summary: Summary, placed: Layout) -> Html {
   for marker in placed.markers {
     card = placed.cards[marker.wanderer]
     (x, y) = (card.width, card.top + card.height / 2)
-    sag = if marker.y > y { -bow } else { bow }
-    controls = "{(x + marker.x) / 2} {y} {marker.x - bow} {marker.y + sag}"
+    controls = "{(x + marker.x) / 2} {y} {marker.x - bow} {marker.y + bow}"
     strength = (F64(marker.home.count) / F64(summary.tree_count)).sqrt()
     lines.push("""
       <path d="M{x} {y}C{controls} {marker.x} {marker.y}" stroke="{color_of(marker.wanderer)}"
