@@ -58,19 +58,21 @@ fn try_leaving_out(census: Census, already: Group, suspects: [Group], limit: Int
   }
 }
 
-// Puts back each batch whose return doesn't lower the clarity, and returns what's still aside.
+// Puts back, in order, each batch whose return doesn't lower the clarity, and returns what's still
+// aside. It goes by halves for speed: a census shrinks a lot once the species that jump are cut
+// out, and all the batches in a half can share one that lacks the rest.
 fn put_back(census: Census, take aside: Group, batches: [Group]) -> Group {
-  var clarity = census.without(aside).clarity()
-  for batch in batches {
-    if not aside.has_any(batch) { continue }
-    clarity_with_batch = census.without(aside.without(batch)).clarity()
-    if clarity_with_batch >= clarity {
-      aside = aside.without(batch)
-      clarity = clarity_with_batch
-    }
+  var others = copy aside
+  for batch in batches { others = others.without(batch) }
+  if others == aside { return aside }
+
+  narrowed = census.without(others)
+  if batches.size == 1 {
+    return if narrowed.clarity() >= narrowed.without(aside).clarity() { others } else { aside }
   }
 
-  aside
+  half = batches.size / 2
+  put_back(narrowed, put_back(narrowed, aside, batches[..half]), batches[half..])
 }
 
 fn singles(group: Group) -> List<Group> { group.members().map(species => Group.of([species])) }
