@@ -1,5 +1,4 @@
 // Sets of species. Unlike a `bitset.BitSet`, a Group can be a Map's key, which counting needs.
-import lemmas
 
 // A species is its position in the sorted list of names.
 pub type Species = Size
@@ -96,6 +95,4 @@ proof fn same_word(a: Group, b: Group, at: Size) {
   prove every bit in 0..64 { has_bit(a.word(at), bit) == has_bit(b.word(at), bit) } by {
     prove a.has(at * 64 + bit) == b.has(at * 64 + bit)
   }
-
-  lemmas.same_bits_are_equal(a.word(at), b.word(at))
 }
