@@ -1,7 +1,7 @@
 # Notes
 
 ## Open questions
-- The spec doesn't say when a specimen counts as unstable. Here it does if leaving it out of every tree raises the total of the drawn groups' counts.
+- The spec doesn't say when a specimen counts as unstable. Here it does if leaving it out of every tree raises the total of the drawn groups' counts. So a higher threshold can make many more specimens unstable, and a fossil that mostly stays put remains in the tree unless it's named.
 - The spec doesn't say what to do if the trees have different species. Here they're refused, since a count "out of all the trees" would mislead.
 
 ## Rules that must always hold
@@ -12,3 +12,15 @@
 5. Every species appears exactly once: in the tree, or beside it as an unstable specimen.
 6. Every home shown for a specimen comes from the trees, and each tree is counted for exactly one home.
 7. A specimen that I didn't name is taken out of the tree only if putting it back would blur the result.
+
+## Other rules
+- Named specimens are cut out first. The search then takes out fewer than half of the species that remain.
+- At least one species has to stay in the tree.
+- Specimens that have the same home in every tree share one box. How they're related to each other isn't shown.
+- At a fork, the branch with fewer species goes on top. Ties go by their first names, in byte order.
+- Every tree counts once, even if it repeats another. Branch lengths, labels on groups and weights such as `[&W 0.5]` are ignored.
+- A tree marked `[&U]`, or given by NEXUS's `UTREE`, is refused without `--outgroup`.
+- A NEXUS block with no `END;` is refused, since the file may have been cut short.
+- Names are compared exactly, except that an underscore outside quotes is a space. A name can't be blank or hold a control character.
+- A threshold may have four decimal places, and is never rounded: 2 trees of 3 meet 66.6666 but not 66.6667. One below 50 acts as 50, with a warning.
+- `--out` is refused if it's the file that the trees are read from.
