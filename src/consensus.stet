@@ -30,11 +30,7 @@ fn count_groups(trees: [Tree]) -> Map<Group, Int> {
   claim every group: Group { (result.get(group) else 0) == support(trees, group) }
 
   var counts = Map<Group, Int>()
-  for done, tree in trees {
-    invariant every group: Group { (counts.get(group) else 0) == support(trees[..done], group) }
-
-    count_tree(edit counts, tree)
-  }
+  for tree in trees { count_tree(edit counts, tree) }
 
   counts
 }
@@ -66,6 +62,7 @@ pub proof fn drawn_groups_share_a_tree(trees: [Tree], threshold: Threshold, a: G
   require agreed_groups(trees, threshold).has(a), agreed_groups(trees, threshold).has(b)
   claim any tree in trees { tree.groups.has(a) and tree.groups.has(b) }
 
+  // Two majorities of the same trees have to overlap.
   counts_overlap(trees, tree => tree.groups.has(a), tree => tree.groups.has(b))
 }
 

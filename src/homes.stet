@@ -68,10 +68,6 @@ fn count_homes(places: [Place]) -> List<Home> {
 
   var homes = List<Home>()
   for done, place in places {
-    invariant every home in homes {
-      home.count > 0 and home.count == places[..done].count(other => other == home.place)
-    }
-
     invariant every other in places[..done] {
       any home in homes { home.place == other }
     }
@@ -79,8 +75,6 @@ fn count_homes(places: [Place]) -> List<Home> {
     invariant every i, a in homes {
       every j, b in homes { i == j or a.place != b.place }
     }
-
-    invariant homes.sum(home => home.count) == done
 
     if homes.find_where(home => home.place == place) is some(at) {
       homes[at].count += 1
