@@ -1,4 +1,5 @@
-import ./samples { Model, Sample, forest_of, group_of, letters }
+import ./diagram { Diagram }
+import ./samples { Sample, forest_of, group_of, letters }
 
 // Returns a line such as "X beside AB 2" for each home.
 fn homes_of(text: Str, specimens: Str) -> List<Text> {
@@ -30,36 +31,8 @@ test "specimens are listed together only if they move together" {
     == ["X beside A 1", "X beside B 1", "Y beside A 1", "Y beside B 1"]
 }
 
-// Returns the other branches of the fork that the leaf hangs from.
-fn siblings(tree: Model, name: Str) -> List<Model> {
-  :fork(children) = tree else return []
-  if children.has(:leaf(name)) { return children.filter(child => child != :leaf(name)) }
-  children.flat_map(child => siblings(child, name))
-}
-
-test "homes match a plain model's" (sample: Sample) {
+test "homes match a plain model's" (sample: Sample, choice: u32) {
   moved = Sample { ..sample, moving: max(sample.moving, 2) }
-  backbones = moved.models().filter_map(tree => tree.without("BD"))
-  all = backbones.flat_map(tree => tree.groups())
-  species = backbones[0].leaves()
-  drawn = species
-    + [species.join("")]
-    + all.filter(group => 2 * all.count(other => other == group) > moved.trees)
-
-  places = moved.models().filter_map(tree => tree.without("D")).map(tree => {
-    branches = siblings(tree, "B")
-    relatives = Model.fork(branches).leaves()
-    node = drawn
-      .filter(group => relatives.all(name => group.contains(name)))
-      .sorted_by(group => group.size)[0]
-    if branches.size == 1 and node.size == relatives.size {
-      "beside {node}"
-    } else {
-      "within {node}"
-    }
-  })
-
-  found = homes_of(moved.written(), "BD").filter(line => line.starts_with("B"))
-  expect found.map(line => line.words().list()[1..].join(" ")).sorted()
-    == Set.of(places).map(place => "{place} {places.count(other => other == place)}").sorted()
+  aside: Text = if each(true, false) { "BD" } else { moved.some_species(choice) }
+  expect homes_of(moved.written(), aside).sorted() == Diagram.of(moved.models(), aside).homes
 }

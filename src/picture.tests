@@ -1,4 +1,6 @@
-import ./samples { forest_of, group_of }
+import ./diagram { Diagram }
+import ./read_picture { read_picture }
+import ./samples { Sample, forest_of, group_of }
 
 fn drawn(text: Str, specimens: Str = "") -> Text {
   trees = forest_of(text)
@@ -38,4 +40,12 @@ test "a specimen is outside the tree, with a dashed line and a count for each ho
 test "a hollow badge is explained if there is one" {
   expect drawn("((A,B,X),C);", "X").contains("hollow")
   expect not drawn("(((A,B),X),C);", "X").contains("hollow")
+}
+
+test "each name, count, badge and dashed line is on the right branch" (
+  sample: Sample,
+  choice: u32,
+) {
+  aside = sample.some_species(choice)
+  expect read_picture(drawn(sample.written(), aside)) == Diagram.of(sample.models(), aside)
 }

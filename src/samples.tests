@@ -95,3 +95,10 @@ pub fn Sample.written(self, order: u32 = 0) -> Text {
   rng.shuffle(edit lines)
   lines.join("")
 }
+
+// Picks about a third of the species, but never all of them.
+pub fn Sample.some_species(self, choice: u32) -> Text {
+  var rng = random.new(choice), species = @models()[0].leaves()
+  species.remove(rng.below(species.size))
+  species.filter(_ => rng.below(3) == 0).join("")
+}

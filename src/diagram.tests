@@ -1,0 +1,74 @@
+// What a reader should see, worked out from the plain trees. It shares no code with the program.
+import ./samples { Model }
+
+// The label is a species' name or a group's count, and the root has none. The top branch is first.
+pub data Twig { label: Text, branches: List<Twig> }
+
+// `homes` is sorted, and has a line such as "XY beside AB 2" for each home of each box.
+pub data Diagram { tree: Twig, homes: List<Text> }
+
+pub fn Twig.letters(self) -> Text {
+  if @branches.is_empty() { return @label }
+  @branches.flat_map(branch => branch.letters().chars.map(letter => "{letter}")).sorted().join("")
+}
+
+// Returns the groups to draw and their counts, once the species that are `aside` are cut out.
+pub fn drawn_groups(trees: [Model], aside: Str, percent: Int) -> Map<Text, Int> {
+  var counts = Map<Text, Int>()
+  for tree in trees.filter_map(tree => tree.without(aside)) {
+    for group in tree.groups() { counts.increment(group) }
+  }
+
+  counts.retain((_, count) => count > trees.size - count and 100 * count / trees.size >= percent)
+  counts
+}
+
+pub fn Diagram.of(trees: [Model], aside: Str, percent: Int = 50) -> Diagram {
+  counts = drawn_groups(trees, aside, percent)
+  species = trees[0].leaves().filter(name => not aside.contains(name))
+  nodes = Set.of(species + counts.keys() + [species.join("")])
+    .keys()
+    .sorted_by(node => (node.char_count(), node[..]))
+
+  var boxes = Map<List<Text>, Text>()
+  for specimen in trees[0].leaves().filter(name => aside.contains(name)) {
+    backbones = trees.filter_map(tree => tree.without(aside.replace(specimen, "")))
+    boxes.get_or_insert(backbones.map(tree => home(tree, specimen, nodes)), "").add(specimen)
+  }
+
+  var homes = List<Text>()
+  for places, specimens in boxes {
+    for place in Set.of(places) {
+      homes.push("{specimens} {place} {places.count(other => other == place)}")
+    }
+  }
+
+  Diagram { tree: twig(species.join(""), nodes, counts), homes: homes.sorted() }
+}
+
+fn holds(group: Str, part: Str) -> Bool { part.chars.all(letter => group.contains("{letter}")) }
+
+// `nodes` has the smallest first.
+fn twig(node: Str, nodes: [Text], counts: Map<Text, Int>) -> Twig {
+  if node.char_count() == 1 { return Twig { label: node, branches: [] } }
+  inside = nodes.filter(other => other != node and holds(node, other))
+  largest = inside.filter(part => not inside.any(other => other != part and holds(other, part)))
+  Twig {
+    label: counts.get(node).map(count => "{count}") else "",
+    branches: largest.map(part => twig(part, inside, counts)),
+  }
+}
+
+fn home(tree: Model, specimen: Str, nodes: [Text]) -> Text {
+  branches = siblings(tree, specimen)
+  relatives = Model.fork(branches).leaves().join("")
+  node = nodes.first_where(node => holds(node, relatives)) else panic("the root holds them all")
+  if branches.size == 1 and node == relatives { "beside {node}" } else { "within {node}" }
+}
+
+// Returns the other branches of the fork that the leaf hangs from.
+fn siblings(tree: Model, name: Str) -> List<Model> {
+  :fork(children) = tree else return []
+  if children.has(:leaf(name)) { return children.filter(child => child != :leaf(name)) }
+  children.flat_map(child => siblings(child, name))
+}

@@ -1,0 +1,130 @@
+// Reads an SVG as a person would: by where things are, and not by the order that they're written
+// in. It panics if a label, a badge or a dashed line doesn't belong to exactly one thing.
+import ./diagram { Diagram, Twig }
+
+// A tag with its attributes, and the text that follows it.
+type Element { tag: Text, text: Text }
+
+fn Element.attribute(self, name: Str) -> Text {
+  rest = @tag.cut_text(" {name}=\"").1 else return ""
+  rest.cut('"').0
+}
+
+fn Element.numbers(self, name: Str) -> List<Int> {
+  @attribute(name).split_in(ascii_set("MHVC ")).filter_map(part => part.to_int())
+}
+
+// SVG takes a missing coordinate as 0.
+fn Element.number(self, name: Str) -> Int { @numbers(name).first() else 0 }
+
+fn Element.covers(self, x: Int, y: Int) -> Bool {
+  0 <= x - @number("x") <= @number("width") and 0 <= y - @number("y") <= @number("height")
+}
+
+fn elements(image: Str, layer: Str, name: Str) -> List<Element> {
+  rest = image.cut_text("<g id=\"{layer}\"").1 else panic("the image lacks a layer")
+  rest.cut_text("</g>").0.split('<').filter(part => part.starts_with(name)).map(part => {
+    (tag, text) = part.cut('>')
+    Element { tag, text: text else panic("a tag isn't closed") }
+  })
+}
+
+fn only<T: Copy>(found: [T]) -> T {
+  [item] = found else panic("expected just one, but found {found.size}")
+  item
+}
+
+// A horizontal line, and the top and bottom of the upright line at its right end.
+type Line { left: Int, right: Int, y: Int, fork: (Int, Int)? }
+
+fn Line.of(path: Element) -> Line {
+  match path.numbers("d") {
+    [left, y, right] => Line { left, right, y, fork: none }
+    [left, y, right, x, top, bottom] if x == right and top < y < bottom => Line {
+      left,
+      right,
+      y,
+      fork: (top, bottom),
+    }
+    else => panic("this isn't a branch")
+  }
+}
+
+fn Line.leads_to(self, other: Line) -> Bool {
+  @fork is some((top, bottom)) and other.left == @right and top <= other.y <= bottom
+}
+
+// A name stands just past a tip, and a count just above its branch.
+fn Line.is_labeled_at(self, x: Int, baseline: Int) -> Bool {
+  if @fork is none { return 0 < x - @right <= 10 and 0 < baseline - @y <= 7 }
+  @left < x < @right and 0 < @y - baseline <= 7
+}
+
+fn twig(line: Line, lines: [Line], labels: Map<Line, Text>) -> Twig {
+  branches = lines.filter(other => line.leads_to(other)).sorted_by(other => other.y)
+  if line.fork is some(ends) and ends != (branches[0].y, branches[branches.size - 1].y) {
+    panic("a fork sticks out past its branches")
+  }
+
+  Twig {
+    label: labels.get(line) else "",
+    branches: branches.map(branch => twig(branch, lines, labels)),
+  }
+}
+
+pub fn read_picture(image: Str) -> Diagram {
+  lines = elements(image, "branches", "path").map(path => Line.of(path))
+  var labels = Map<Line, Text>()
+  for label in elements(image, "species", "text") + elements(image, "counts", "text") {
+    (x, baseline) = (label.number("x"), label.number("y"))
+    line = only(lines.filter(line => line.is_labeled_at(x, baseline)))
+    if labels.put(line, label.text) is not none { panic("a branch has two labels") }
+  }
+
+  dashes = elements(image, "dashes", "path")
+  badges = elements(image, "homes", "rect")
+  if dashes.size != badges.size { panic("a dashed line has no badge, or a badge has no line") }
+
+  homes = badges.map(badge => {
+    x = badge.number("x") + badge.number("width") / 2
+    y = badge.number("y") + badge.number("height") / 2
+    line = only(lines.filter(line => line.y == y and line.left < x <= line.right))
+    dash = only(dashes.filter(dash => dash.numbers("d")[6..] == [x, y]))
+    count = only(texts_on(badge, image, "homes"))
+    attachment = if badge.attribute("fill") == badge.attribute("stroke") {
+      "beside"
+    } else {
+      "within"
+    }
+
+    "{specimens_at(dash, badge, image)} {attachment} {twig(line, lines, labels).letters()} {count}"
+  })
+
+  root = only(lines.filter(line => not lines.any(other => other.leads_to(line))))
+  Diagram { tree: twig(root, lines, labels), homes: homes.sorted() }
+}
+
+fn texts_on(box: Element, image: Str, layer: Str) -> List<Text> {
+  elements(image, layer, "text")
+    .filter(text => box.covers(text.number("x"), text.number("y")))
+    .map(text => text.text)
+}
+
+// Returns the names on the card that a dashed line starts from.
+fn specimens_at(dash: Element, badge: Element, image: Str) -> Text {
+  start = dash.numbers("d")
+  card = only(elements(image, "specimens", "rect").filter(card => card.covers(start[0], start[1])))
+  color = card.attribute("fill")
+  if dash.attribute("stroke") != color or badge.attribute("stroke") != color {
+    panic("a line or a badge isn't in its specimen's color")
+  }
+
+  texts = texts_on(card, image, "specimens")
+  lines_from_card =
+    elements(image, "dashes", "path").count(other => other.numbers("d")[..2] == start[..2])
+  if not texts[texts.size - 1].starts_with("{lines_from_card} possible home") {
+    panic("a card's caption doesn't count its lines")
+  }
+
+  texts[..texts.size - 1].join("")
+}
