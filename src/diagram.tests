@@ -12,6 +12,13 @@ pub fn Twig.letters(self) -> Text {
   @branches.flat_map(branch => branch.letters().chars.map(letter => "{letter}")).sorted().join("")
 }
 
+pub fn Diagram.specimens(self) -> Text {
+  Set.of(@homes.flat_map(home => home.cut(' ').0.chars.map(letter => "{letter}")))
+    .keys()
+    .sorted()
+    .join("")
+}
+
 // Returns the groups to draw and their counts, once the species that are `aside` are cut out.
 pub fn drawn_groups(trees: [Model], aside: Str, percent: Int) -> Map<Text, Int> {
   var counts = Map<Text, Int>()
@@ -71,4 +78,33 @@ fn siblings(tree: Model, name: Str) -> List<Model> {
   :fork(children) = tree else return []
   if children.has(:leaf(name)) { return children.filter(child => child != :leaf(name)) }
   children.flat_map(child => siblings(child, name))
+}
+
+// Lists what's wrong with taking out the species that are `aside`, by the rules in NOTES.md.
+pub fn search_faults(trees: [Model], named: Str, aside: Str, percent: Int) -> List<Text> {
+  free = trees[0].leaves().filter(name => not named.contains(name))
+  found = free.filter(name => aside.contains(name))
+  reached = clarity(trees, aside, percent)
+  var faults = List<Text>()
+  if not holds(aside, named) { faults.push("a named specimen is in the tree") }
+  if 2 * found.size >= free.size { faults.push("half the species are out") }
+  if not found.is_empty() and reached <= clarity(trees, named, percent) {
+    faults.push("nothing was gained")
+  }
+
+  for name in free {
+    if found.has(name) {
+      if clarity(trees, aside.replace(name, ""), percent) >= reached {
+        faults.push("{name} could go back")
+      }
+    } else if 2 * (found.size + 1) < free.size and clarity(trees, aside + name, percent) > reached {
+      faults.push("{name} should be out")
+    }
+  }
+
+  faults
+}
+
+fn clarity(trees: [Model], aside: Str, percent: Int) -> Int {
+  drawn_groups(trees, aside, percent).values().sum()
 }

@@ -1,6 +1,9 @@
 // These tests run the real main on a simulated machine.
 import server/scenarios { CommandResult, check_all_or_nothing, read_file, run_command, write_file }
-import ./samples { Sample }
+import ./diagram { Diagram, drawn_groups, search_faults }
+import ./read_picture { read_picture }
+import ./read_report { read_report }
+import ./samples { Model, Sample }
 
 const three_trees = "(((A,B),C),(D,E));\n((E,D),(C,(B,A)));\n(((A,C),B),(D,E));\n"
 
@@ -69,6 +72,23 @@ test "an unstable specimen is found unless the search is turned off" with scenar
   })
 }
 
+test "the search goes by the threshold" with scenarios {
+  input = "((((((A,X),B),C),D),E),F);".repeat(19) + "(((((A,B),C),D),E),(F,X));"
+  with_tool(() => {
+    expect read_report(run_command("", input: input).stdout).specimens() == ""
+    expect read_report(run_command("-t 100", input: input).stdout).specimens() == "X"
+  })
+}
+
+test "the search starts from the trees without the named specimens" with scenarios {
+  input = "(((A,X),B),(C,D));((A,B),((C,X),D));"
+  with_tool(() => {
+    // With B and D out, no group is gained by leaving X out too.
+    expect read_report(run_command("-s B -s D", input: input).stdout).specimens() == "BD"
+    expect read_report(run_command("-s B", input: input).stdout).specimens() == "BX"
+  })
+}
+
 test "an outgroup branches off first" with scenarios {
   with_tool(() => {
     expect run_command("in --outgroup E").stdout.contains("[root]\n├─ E\n└─ [3]\n   ├─ D\n")
@@ -99,6 +119,36 @@ test "a threshold below half gets a warning" with scenarios {
       stderr: "fossil-tree: a threshold below 50 percent has no effect\n",
     }
   })
+}
+
+// Runs the command for a report and for a picture, and compares both with the model's diagram.
+fn check_command(input: Str, options: Str, trees: [Model], named: Str, percent: Int) {
+  arguments = "{options} -t {percent} {named.chars.map(name => "-s {name}").join(" ")}"
+  report = run_command(arguments, input: input).stdout
+  aside = read_report(report).specimens()
+  expect search_faults(trees, named, aside, percent) == []
+
+  expected = Diagram.of(trees, aside, percent)
+  expect read_report(report) == expected
+  expect read_picture(run_command("{arguments} --svg", input: input).stdout) == expected
+  expect read_report(run_command("{arguments} --no-search", input: input).stdout)
+    == Diagram.of(trees, named, percent)
+
+  if not aside.is_empty() {
+    expect report.lines()[2].words().filter_map(word => word.to_int()) == [
+      aside.char_count(),
+      drawn_groups(trees, aside, percent).size,
+      drawn_groups(trees, "", percent).size,
+    ]
+  }
+}
+
+type Percent = Int where 50 <= it <= 100
+
+test "the whole command matches a plain model" (sample: Sample, percent: Percent, choice: u32?)
+    with scenarios {
+  named = choice.map(seed => sample.some_species(seed)) else ""
+  with_tool(() => check_command(sample.written(), "", sample.models(), named, percent))
 }
 
 test "the order of branches and trees changes nothing" (sample: Sample, order: u32) with scenarios {

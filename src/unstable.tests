@@ -1,3 +1,4 @@
+import ./diagram { search_faults }
 import ./samples { Sample, forest_of, letters }
 
 fn found(text: Str, threshold: Threshold = 50) -> Text {
@@ -42,25 +43,8 @@ test "specimens that hide each other are found" {
   expect found(trees, each(50, 100)) == "XYZ"
 }
 
-fn plain_clarity(sample: Sample, aside: Str, is_strict: Bool) -> Int {
-  all = sample.models().filter_map(tree => tree.without(aside)).flat_map(tree => tree.groups())
-  all.count(group => {
-    count = all.count(other => other == group)
-    if is_strict { count == sample.trees } else { 2 * count > sample.trees }
-  })
-}
-
-test "no one species is wrongly in or out" (sample: Sample, is_strict: Bool) {
-  aside = found(sample.written(), if is_strict { 100 } else { 50 })
-  species = sample.models()[0].leaves()
-  clarity = plain_clarity(sample, aside, is_strict)
-  expect 2 * aside.size < species.size
-  expect aside.is_empty() or clarity > plain_clarity(sample, "", is_strict)
-  for name in species {
-    if aside.contains(name) {
-      expect plain_clarity(sample, aside.replace(name, ""), is_strict) < clarity
-    } else if 2 * (aside.size + 1) < species.size {
-      expect plain_clarity(sample, aside + name, is_strict) <= clarity
-    }
-  }
+test "no one species is wrongly in or out" (sample: Sample) {
+  percent = each(50, 70, 100)
+  aside = found(sample.written(), Threshold.units(percent * 10_000))
+  expect search_faults(sample.models(), "", aside, percent) == []
 }
