@@ -1,4 +1,4 @@
-import ./samples { Sample, forest_of, group_of, letters }
+import ./samples { Sample, forest_of, group_of, letters, write_trees }
 
 fn group_lists(trees: Forest) -> List<List<Text>> {
   trees.trees.map(tree => tree.groups.map(group => letters(trees, group)).sorted()).sorted()
@@ -42,6 +42,26 @@ test "with an outgroup, it doesn't matter where a tree was rooted" {
     "(D,(C,(B,(O,A))));",
   )
   expect group_lists(Forest.of(newick.read_trees(text), "O")) == [["ABCD", "BCD", "CD"]]
+}
+
+test "rooting gives the groups of the model that's picked up by its outgroup" (
+  sample: Sample,
+  choice: u32,
+) {
+  outgroup = sample.one_species(choice)
+  expect group_lists(Forest.of(newick.read_trees(sample.written()), outgroup))
+    == sample.models().map(tree => tree.rooted_on(outgroup).groups().sorted()).sorted()
+}
+
+test "an outgroup gives the same trees wherever they were rooted" (
+  sample: Sample,
+  choice: u32,
+  other: u32,
+) {
+  outgroup = sample.one_species(choice)
+  turned = sample.models().map(tree => tree.rooted_on(sample.one_species(other)))
+  expect group_lists(Forest.of(newick.read_trees(write_trees(turned)), outgroup))
+    == group_lists(Forest.of(newick.read_trees(sample.written()), outgroup))
 }
 
 test "an unrooted tree needs an outgroup" {

@@ -151,6 +151,24 @@ test "the whole command matches a plain model" (sample: Sample, percent: Percent
   with_tool(() => check_command(sample.written(), "", sample.models(), named, percent))
 }
 
+test "the whole command matches the model with an outgroup, which may be named too" (
+  sample: Sample,
+  percent: Percent,
+  choice: u32,
+) with scenarios {
+  outgroup = sample.one_species(choice)
+  rooted = sample.models().map(tree => tree.rooted_on(outgroup))
+  with_tool(() => {
+    check_command(
+      sample.written(),
+      "--outgroup {outgroup}",
+      rooted,
+      sample.some_species(choice),
+      percent,
+    )
+  })
+}
+
 test "the order of branches and trees changes nothing" (sample: Sample, order: u32) with scenarios {
   with_tool(() => {
     arguments = each("", "--svg", "-t 100 --outgroup A")
@@ -167,6 +185,11 @@ test "each mistake has a message and an exit code" with scenarios {
     expect run_command("") == refusal(1, "there are no trees in the input")
     expect run_command("", input: "(A,B;") == refusal(1, "line 1, column 5: expected , or )")
     expect run_command("", input: "(A,B);A;") == refusal(1, "tree 2 lacks \"B\", which tree 1 has")
+    expect run_command("", input: "(A,B);(A,C);")
+      == refusal(1, "tree 2 has \"C\", which tree 1 lacks")
+    expect run_command("", input: "(A,B,A);") == refusal(1, "tree 1 has \"A\" more than once")
+    expect run_command("", input: "[&U] (A,B,C);")
+      == refusal(1, "tree 1 is marked as unrooted, so name a species with --outgroup")
     expect run_command("x") == refusal(2, "\"x\": no such file or folder")
     expect run_command("in -o ./in") == refusal(2, "--out would overwrite the trees")
     expect run_command("in -t 100.5").exit_code == 2

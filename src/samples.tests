@@ -39,11 +39,20 @@ pub fn Model.groups(self) -> List<Text> {
 pub fn Model.without(self, names: Str) -> Model? {
   match self {
     :leaf(name) => if names.contains(name) { none } else { self }
-    :fork(children) => {
-      left = children.filter_map(child => child.without(names))
-      if left.size > 1 { Model.fork(left) } else { left.first() }
-    }
+    :fork(children) => joined(children.filter_map(child => child.without(names)))
   }
+}
+
+fn joined(branches: [Model]) -> Model? {
+  if branches.size > 1 { Model.fork(branches) } else { branches.first() }
+}
+
+// Picks the tree up by one leaf. `above` is the rest of the tree, which has been turned already.
+pub fn Model.rooted_on(self, name: Str, above: Model? = none) -> Model {
+  rest: List<Model> = if above is some(turned) { [turned] } else { [] }
+  :fork(children) = self else return if rest.is_empty() { self } else { :fork([self] + rest) }
+  at = children.find_where(child => child.leaves().has(name)) else panic("the tree has the leaf")
+  children[at].rooted_on(name, joined(children[..at] + children[at + 1..] + rest))
 }
 
 // Writes the branches in a random order.
@@ -89,9 +98,11 @@ pub fn Sample.models(self) -> List<Model> {
 }
 
 // Each `order` writes the same trees, and their branches, in another order.
-pub fn Sample.written(self, order: u32 = 0) -> Text {
+pub fn Sample.written(self, order: u32 = 0) -> Text { write_trees(@models(), order) }
+
+pub fn write_trees(trees: [Model], order: u32 = 0) -> Text {
   var rng = random.new(order)
-  var lines = @models().map(tree => "{tree.written(edit rng)};\n")
+  var lines = trees.map(tree => "{tree.written(edit rng)};\n")
   rng.shuffle(edit lines)
   lines.join("")
 }
@@ -101,4 +112,9 @@ pub fn Sample.some_species(self, choice: u32) -> Text {
   var rng = random.new(choice), species = @models()[0].leaves()
   species.remove(rng.below(species.size))
   species.filter(_ => rng.below(3) == 0).join("")
+}
+
+pub fn Sample.one_species(self, choice: u32) -> Text {
+  species = @models()[0].leaves()
+  species[Int(choice) % species.size]
 }
