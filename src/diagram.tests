@@ -1,5 +1,5 @@
 // What a reader should see, worked out from the plain trees. It shares no code with the program.
-import ./samples { Model }
+import ./samples { Model, split_letters }
 
 // The label is a species' name or a group's count, and the root has none. The top branch is first.
 pub data Twig { label: Text, branches: List<Twig> }
@@ -9,14 +9,11 @@ pub data Diagram { tree: Twig, homes: List<Text> }
 
 pub fn Twig.letters(self) -> Text {
   if @branches.is_empty() { return @label }
-  @branches.flat_map(branch => branch.letters().chars.map(letter => "{letter}")).sorted().join("")
+  @branches.flat_map(branch => split_letters(branch.letters())).sorted().join("")
 }
 
 pub fn Diagram.specimens(self) -> Text {
-  Set.of(@homes.flat_map(home => home.cut(' ').0.chars.map(letter => "{letter}")))
-    .keys()
-    .sorted()
-    .join("")
+  Set.of(@homes.flat_map(home => split_letters(home.cut(' ').0))).keys().sorted().join("")
 }
 
 // Returns the groups to draw and their counts, once the species that are `aside` are cut out.

@@ -3,7 +3,7 @@ import server/scenarios { CommandResult, check_all_or_nothing, read_file, run_co
 import ./diagram { Diagram, drawn_groups, search_faults }
 import ./read_picture { read_picture }
 import ./read_report { read_report }
-import ./samples { Model, Sample }
+import ./samples { Model, Sample, large_trees, write_trees }
 
 const three_trees = "(((A,B),C),(D,E));\n((E,D),(C,(B,A)));\n(((A,C),B),(D,E));\n"
 
@@ -166,6 +166,27 @@ test "the whole command matches the model with an outgroup, which may be named t
       sample.some_species(choice),
       percent,
     )
+  })
+}
+
+// A Group has 64 species to a word, and the search has 64 trees to a word.
+test "the whole command matches the model past 64 species or trees" with scenarios {
+  set_time_limit(120s)
+  (tree_count, species_count) = each((3, 64), (4, 65), (3, 131), (70, 10))
+  trees = large_trees(each(1, 2, 3), tree_count, u8(species_count))
+  last = trees[0].leaves()[species_count - 1]
+  with_tool(() => {
+    if each(true, false) {
+      check_command(write_trees(trees), "", trees, last, 50)
+    } else {
+      check_command(
+        write_trees(trees),
+        "--outgroup {last}",
+        trees.map(tree => tree.rooted_on(last)),
+        "",
+        75,
+      )
+    }
   })
 }
 

@@ -88,11 +88,29 @@ type MovingCount = Int where 0 <= it <= 4
 pub data Sample { seed: u32, trees: TreeCount, fixed: FixedCount, moving: MovingCount }
 
 pub fn Sample.models(self) -> List<Model> {
-  var rng = random.new(@seed), backbone = Model.leaf("A")
-  for letter in "ACEGIKLMN"[1..@fixed].chars { backbone = backbone.with_leaf("{letter}", edit rng) }
-  List.filled_by(@trees, _ => {
+  var rng = random.new(@seed)
+  grow(edit rng, @trees, split_letters("ACEGIKLMN"[..@fixed]), split_letters("BDFH"[..@moving]))
+}
+
+pub fn split_letters(names: Str) -> List<Text> { names.chars.map(letter => "{letter}") }
+
+// Makes trees of any size, in which four species move. Chinese characters serve as the letters.
+pub fn large_trees(seed: u32, tree_count: Size, species_count: u8) -> List<Model> {
+  var rng = random.new(seed)
+  var names = List.filled_by(
+    species_count,
+    at => "{Char.of(u32(0x4e00 + at)) else panic("it's a character")}",
+  )
+  rng.shuffle(edit names)
+  grow(edit rng, tree_count, names[4..], names[..4])
+}
+
+fn grow(edit rng: random.Rng, tree_count: Size, fixed: [Text], moving: [Text]) -> List<Model> {
+  var backbone = Model.leaf(fixed[0])
+  for name in fixed[1..] { backbone = backbone.with_leaf(name, edit rng) }
+  List.filled_by(tree_count, _ => {
     var tree = backbone
-    for letter in "BDFH"[..@moving].chars { tree = tree.with_leaf("{letter}", edit rng) }
+    for name in moving { tree = tree.with_leaf(name, edit rng) }
     tree
   })
 }
