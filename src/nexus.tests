@@ -31,6 +31,12 @@ test "a number means a taxon, unless its own block translates it" {
   expect read_trees(text) == newick.read_trees("(B,A);(A,B);")
 }
 
+test "a number that's also a taxon's name means that name" {
+  expect read_trees(
+    "#nexus begin taxa; taxlabels 2 A B; end; begin trees; tree t = (2,(A,3)); end;"
+  ) == newick.read_trees("(2,(A,B));")
+}
+
 test "files that were joined end to end are all read" {
   expect read_trees("#NEXUS\nbegin trees; tree t = (A,B); end;\n".repeat(2)).size == 2
 }

@@ -1,5 +1,5 @@
 import ./diagram { Diagram }
-import ./read_picture { read_picture }
+import ./read_picture { clipped_names, read_picture }
 import ./samples { Sample, forest_of, group_of }
 
 fn drawn(text: Str, specimens: Str = "") -> Text {
@@ -48,4 +48,16 @@ test "each name, count, badge and dashed line is on the right branch" (
 ) {
   aside = sample.some_species(choice)
   expect read_picture(drawn(sample.written(), aside)) == Diagram.of(sample.models(), aside)
+}
+
+test "no name is cut off at the picture's edge" (sample: Sample, choice: u32) {
+  // The long name is wider than the notes, and a Chinese character is as wide as the font is high.
+  text = sample.written().replace("A", "龙".repeat(60))
+  expect clipped_names(drawn(text, sample.some_species(choice).replace("A", "")), name_font) == []
+}
+
+test "a commoner home has a heavier line" {
+  dashes = layer(drawn("((A,X),B);((A,X),B);(A,(B,X));", "X"), "dashes")
+  widths = dashes.split_text("stroke-width=\"").filter_map(rest => rest.cut('"').0.to_float())
+  expect widths.size == 2 and widths[0] > widths[1]
 }

@@ -1,6 +1,7 @@
 // Reads an SVG as a person would: by where things are, and not by the order that they're written
 // in. It panics if a label, a badge or a dashed line doesn't belong to exactly one thing.
 import ./diagram { Diagram, Twig }
+import ./read_report { read_place }
 
 // A tag with its attributes, and the text that follows it.
 type Element { tag: Text, text: Text }
@@ -81,27 +82,47 @@ pub fn read_picture(image: Str) -> Diagram {
     if labels.put(line, label.text) is not none { panic("a branch has two labels") }
   }
 
+  root = only(lines.filter(line => not lines.any(other => other.leads_to(line))))
+  tree = twig(root, lines, labels)
+
   dashes = elements(image, "dashes", "path")
   badges = elements(image, "homes", "rect")
   if dashes.size != badges.size { panic("a dashed line has no badge, or a badge has no line") }
 
-  homes = badges.map(badge => {
+  var homes = List<Text>()
+  for at, badge in badges {
     x = badge.number("x") + badge.number("width") / 2
     y = badge.number("y") + badge.number("height") / 2
     line = only(lines.filter(line => line.y == y and line.left < x <= line.right))
     dash = only(dashes.filter(dash => dash.numbers("d")[6..] == [x, y]))
-    count = only(texts_on(badge, image, "homes"))
-    attachment = if badge.attribute("fill") == badge.attribute("stroke") {
-      "beside"
-    } else {
-      "within"
+    is_solid = badge.attribute("fill") == badge.attribute("stroke")
+    place = "{if is_solid { "beside" } else { "within" }} {twig(line, lines, labels).letters()}"
+    home = "{specimens_at(dash, badge, image)} {place}"
+    if read_tooltip(elements(image, "homes", "title")[at].text, tree) != home {
+      panic("a badge's tooltip names another home")
     }
 
-    "{specimens_at(dash, badge, image)} {attachment} {twig(line, lines, labels).letters()} {count}"
-  })
+    homes.push("{home} {only(texts_on(badge, image, "homes"))}")
+  }
 
-  root = only(lines.filter(line => not lines.any(other => other.leads_to(line))))
-  Diagram { tree: twig(root, lines, labels), homes: homes.sorted() }
+  Diagram { tree, homes: homes.sorted() }
+}
+
+fn read_tooltip(tooltip: Str, tree: Twig) -> Text {
+  (names, some(place)) = tooltip.cut_text(": ") else panic("this isn't a tooltip")
+  "{names.replace(" and ", "")} {read_place(place, tree)}"
+}
+
+// Lists the species' and specimens' names that would be cut off, if each letter were this wide.
+pub fn clipped_names(image: Str, letter_width: Int) -> List<Text> {
+  view = Element { tag: image.cut('>').0, text: "" }.numbers("viewBox")
+  shift = image.cut_text("translate(0 ").1?.cut(')').0.to_int() else panic("the tree isn't shifted")
+  (elements(image, "species", "text") + elements(image, "specimens", "text"))
+    .filter(
+      name => name.number("x") + name.text.char_count() * letter_width > view[0] + view[2]
+        or name.number("y") + shift > view[1] + view[3]
+    )
+    .map(name => name.text)
 }
 
 fn texts_on(box: Element, image: Str, layer: Str) -> List<Text> {
