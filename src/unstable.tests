@@ -43,6 +43,17 @@ test "specimens that hide each other are found" {
   expect found(trees, each(50, 100)) == "XYZ"
 }
 
+// Generated trees hardly ever have a tie that matters. These were found by a long search.
+test "equally suspicious specimens are chosen the same way in any order of the trees" {
+  trees = [
+    "((((B,M),K),((G,J),(L,F))),(((C,H),(E,I)),(A,D)));",
+    "(((((B,M),K),((G,J),((L,F),(A,D)))),E),((C,H),I));",
+    "(((((B,M),E),(K,(J,C))),(G,(L,(F,H)))),((A,I),D));",
+  ]
+  (a, b, c) = each((0, 1, 2), (0, 2, 1), (1, 0, 2), (1, 2, 0), (2, 0, 1), (2, 1, 0))
+  expect found("{trees[a]}{trees[b]}{trees[c]}") == "ADE"
+}
+
 test "no one species is wrongly in or out" (sample: Sample) {
   percent = each(50, 70, 100)
   aside = found(sample.written(), Threshold.units(percent * 10_000))
