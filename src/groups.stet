@@ -1,5 +1,7 @@
 // Sets of species. Unlike a `bitset.BitSet`, a Group can be a Map's key, which counting needs.
 
+part proofs/groups
+
 // A species is its position in the sorted list of names.
 pub type Species = Size
 
@@ -26,6 +28,28 @@ fn has_bit(word: u64, bit: Int) -> Bool {
 }
 
 pub fn Group.has(self, species: Species) -> Bool { has_bit(@word(species / 64), species % 64) }
+
+// Every member of `part` is in this group.
+pub spec fn Group.holds(self, part: Group) -> Bool {
+  every species: Species {
+    if part.has(species) { @has(species) }
+  }
+}
+
+pub spec fn Group.overlaps(self, other: Group) -> Bool {
+  any species: Species { @has(species) and other.has(species) }
+}
+
+// Two groups can be in the same tree only if one holds the other, or they have nothing in common.
+pub spec fn Group.fits_with(self, other: Group) -> Bool {
+  @holds(other) or other.holds(self) or not @overlaps(other)
+}
+
+pub spec fn Group.has_several(self) -> Bool {
+  any a: Species {
+    any b: Species { a != b and @has(a) and @has(b) }
+  }
+}
 
 pub fn Group.of(members: [Species]) -> Group {
   claim every species: Species { result.has(species) == members.has(species) }
@@ -58,6 +82,8 @@ pub fn Group.without(self, other: Group) -> Group {
 }
 
 pub fn Group.has_all(self, other: Group) -> Bool {
+  claim result == @holds(other) by { words_decide_holding(self, other) }
+
   every at, word in other.words { (word & ~@word(at)) == 0 }
 }
 
@@ -69,30 +95,16 @@ pub fn Group.count(self) -> Int { @words.sum(word => Int(word.count_ones())) }
 
 // Returns the species in ascending order.
 pub fn Group.members(self) -> List<Species> {
+  claim every species: Species { result.has(species) == @has(species) }
+  claim result.all_distinct(species => species)
+
   var members = List<Species>()
   for species in 0..@words.size * 64 {
+    invariant every other: Species { members.has(other) == (other < species and @has(other)) }
+    invariant members.all_distinct(member => member)
+
     if @has(species) { members.push(species) }
   }
 
   members
-}
-
-// Groups with the same members are equal, however they were put together.
-pub proof fn only_members_matter(a: Group, b: Group) {
-  require every species: Species { a.has(species) == b.has(species) }
-  claim a == b
-
-  prove every at in 0..max(a.words.size, b.words.size) { a.word(at) == b.word(at) } by {
-    same_word(a, b, at)
-  }
-}
-
-proof fn same_word(a: Group, b: Group, at: Size) {
-  require every species: Species { a.has(species) == b.has(species) }
-  require at < max(a.words.size, b.words.size)
-  claim a.word(at) == b.word(at)
-
-  prove every bit in 0..64 { has_bit(a.word(at), bit) == has_bit(b.word(at), bit) } by {
-    prove a.has(at * 64 + bit) == b.has(at * 64 + bit)
-  }
 }
