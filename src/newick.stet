@@ -5,10 +5,18 @@ import scan { Scanner }
 pub data Span { from: Size, to: Size }
 
 // A tree as the file has it, with its leaves in the order that they were written.
-pub data WrittenTree {
-  leaves: List<Text>,
-  spans: List<Span>,
-  is_unrooted: Bool = false,  // It's marked `[&U]`, so its outermost parentheses mean nothing.
+pub type WrittenTree {
+  pub leaves: List<Text>,
+  pub readonly spans: List<Span>,
+  pub is_unrooted: Bool = false,  // It's marked `[&U]`, so its outermost parentheses mean nothing.
+}
+  claim are_nested(@spans)
+
+// No two pairs of parentheses cross.
+pub spec fn are_nested(spans: [Span]) -> Bool {
+  every a in spans {
+    every b in spans { not (a.from < b.from < a.to < b.to) }
+  }
 }
 
 const word_ends = ascii_set("()[]',:; \t\r\n")
@@ -31,11 +39,20 @@ pub fn read_tree(edit input: Scanner) -> WrittenTree {
 
   var leaves = List<Text>(), spans = List<Span>(), open = List<Size>()
   loop {
-    while eat(edit input, "(") { open.push(leaves.size) }
+    invariant can_go_on(spans, open, leaves.size)
+
+    while eat(edit input, "(") {
+      invariant can_go_on(spans, open, leaves.size)
+
+      open.push(leaves.size)
+    }
+
     leaves.push(read_name(edit input))
     skip_length(edit input)
 
     while open.last() is some(from) and eat(edit input, ")") {
+      invariant can_go_on(spans, open, leaves.size)
+
       spans.push(Span { from, to: leaves.size })
       _ = open.pop()
       _ = read_label(edit input)  // A group's own label is a name or an earlier support value.
@@ -48,6 +65,19 @@ pub fn read_tree(edit input: Scanner) -> WrittenTree {
 
   if not eat(edit input, ";") { fail input.error("expected ; at the end of the tree") }
   WrittenTree { leaves, spans, is_unrooted }
+}
+
+// The spans are nested, and will still be when the parentheses that are `open` have been closed.
+spec fn can_go_on(spans: [Span], open: [Size], leaf_count: Int) -> Bool {
+  are_nested(spans)
+    and (every span in spans { span.to <= leaf_count })
+    and (every from in open { from <= leaf_count })
+    and (every from in open {
+      every span in spans { not (span.from < from < span.to) }
+    })
+    and every j in 0..open.size {
+      every i in 0..j { open[i] <= open[j] }
+    }
 }
 
 pub fn read_name(edit input: Scanner) -> Text {

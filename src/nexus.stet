@@ -18,8 +18,11 @@ pub fn read_trees(text: Str) -> List<WrittenTree> {
       ("taxa", "taxlabels") => taxa = read_taxa(edit input)
       ("trees", "translate") => translation = read_translation(edit input)
       ("trees", "tree") => trees.push(read_tree(edit input, translation, taxa))
-      ("trees", "utree") =>
-        trees.push(WrittenTree { ..read_tree(edit input, translation, taxa), is_unrooted: true })
+      ("trees", "utree") => {
+        var tree = read_tree(edit input, translation, taxa)
+        tree.is_unrooted = true
+        trees.push(tree)
+      }
       (_, "begin") => {
         block = read_label(edit input).lower_ascii()
         translation.clear()
