@@ -3,12 +3,42 @@ import ./groups { Group, Species }
 import ./newick { WrittenTree }
 
 // A single species and the set of all species are in every tree, so they aren't listed as groups.
-pub data Tree { groups: Set<Group> }
+pub type Tree { pub readonly groups: Set<Group> }
+  claim every a: Group {
+    every b: Group {
+      if @groups.has(a) and @groups.has(b) { a.fits_with(b) }
+    }
+  }
 
-pub data Forest {
-  names: List<Text>,  // These are sorted, so a species' number doesn't depend on the file's order.
-  species: Group,     // Every tree has just these.
-  trees: List<Tree>,
+pub type Forest {
+  // These are sorted, so a species' number doesn't depend on the file's order.
+  pub readonly names: List<Text>,
+  pub readonly species: Group,  // Every tree has just these.
+  pub readonly trees: List<Tree>,
+}
+  claim every tree in @trees { tree.is_over(@species) }
+
+// The group has at least two of these species, but not all of them, and no others.
+pub spec fn is_proper(group: Group, species: Group) -> Bool {
+  group.has_several() and species.holds(group) and not group.holds(species)
+}
+
+pub spec fn Tree.is_over(self, species: Group) -> Bool {
+  every group: Group {
+    if @groups.has(group) { is_proper(group, species) }
+  }
+}
+
+// One of the tree's groups becomes this one when the species that are `removed` are cut out.
+pub spec fn Tree.leaves_behind(self, group: Group, removed: Group) -> Bool {
+  any whole: Group { @groups.has(whole) and group.is_rest_of(whole, removed) }
+}
+
+// The groups could all be in one tree of these species.
+spec fn form_a_tree(groups: [Group], species: Group) -> Bool {
+  every a in groups {
+    species.holds(a) and every b in groups { a.fits_with(b) }
+  }
 }
 
 // A `tree` is counted from 1.
@@ -38,16 +68,19 @@ pub fn Forest.of(written: [WrittenTree], outgroup_name: Str? = none) -> Forest {
 
   first = written.first() else fail Problem.no_trees
   names = Set.of(first.leaves).keys().sorted()
-  var numbers = Map<Text, Species>()
-  for species, name in names { numbers[name] = species }
-  species = Group.of(numbers.values())
+  numbers = number_names(names)
+  species = Group.of(List.filled_by(names.size, at => at))
+  prove every number: Species { species.has(number) == (number < names.size) }
   outgroup = outgroup_name.map(name => find_name(names, name))
 
   var trees = List<Tree>()
   for index, tree in written {
+    invariant every earlier in trees { earlier.is_over(species) }
+
     if tree.is_unrooted and outgroup is none { fail Problem.no_root(index + 1) }
     leaves = number_leaves(tree.leaves, numbers, index + 1)
     var groups = enclosed_groups(leaves, tree.spans)
+    proof nested_spans_form_a_tree(tree.spans, leaves, groups, species)
     if outgroup is some(outsider) { groups = rooted_on(outsider, groups, species) }
     trees.push(Tree.of(groups, species))
   }
@@ -55,10 +88,29 @@ pub fn Forest.of(written: [WrittenTree], outgroup_name: Str? = none) -> Forest {
   Forest { names, species, trees }
 }
 
+fn number_names(names: [Text]) -> Map<Text, Species> {
+  claim every name, species in result { species < names.size and names[species] == name }
+
+  var numbers = Map<Text, Species>()
+  for species, name in names { numbers[name] = species }
+  numbers
+}
+
 // Fails unless the leaves name each species exactly once.
 fn number_leaves(leaves: [Text], numbers: Map<Text, Species>, tree: Int) -> List<Species> {
+  claim if succeeds {
+    result.all_distinct(species => species) and result.size == leaves.size
+  }
+
+  claim if succeeds {
+    every at, name in leaves { numbers.get(name) == result[at] }
+  }
+
   var seen = Set<Species>()
-  for name in leaves {
+  for done, name in leaves {
+    invariant seen.size == done
+    invariant every at in 0..done { numbers.get(leaves[at]) == seen.items()[at].key }
+
     species = numbers.get(name) else fail Problem.extra_species(tree, name)
     if not seen.add(species) { fail Problem.repeated_species(tree, name) }
   }
@@ -70,15 +122,49 @@ fn number_leaves(leaves: [Text], numbers: Map<Text, Species>, tree: Int) -> List
   seen.keys()
 }
 
+spec fn encloses(span: newick.Span, leaves: [Species], group: Group) -> Bool {
+  every species: Species {
+    group.has(species) == any at, leaf in leaves { span.from <= at < span.to and leaf == species }
+  }
+}
+
+proof fn nested_spans_form_a_tree(
+  spans: [newick.Span],
+  leaves: [Species],
+  groups: [Group],
+  species: Group,
+) {
+  require newick.are_nested(spans), leaves.all_distinct(leaf => leaf)
+  require every leaf in leaves { species.has(leaf) }
+  require groups.size == spans.size, every at, span in spans { encloses(span, leaves, groups[at]) }
+  claim form_a_tree(groups, species)
+}
+
 fn enclosed_groups(leaves: [Species], spans: [newick.Span]) -> List<Group> {
+  proved require leaves.all_distinct(species => species)
+  claim result.size == spans.size
+  claim every at, span in spans { encloses(span, leaves, result[at]) }
+
   var before: List<Group> = [Group.of([])]  // `before[n]` has the first n leaves.
-  for at, species in leaves { before.push(before[at].union(Group.of([species]))) }
+  for at, species in leaves {
+    invariant before.size == at + 1
+    invariant every end, group in before {
+      every other: Species {
+        group.has(other) == any i in 0..end { leaves[i] == other }
+      }
+    }
+
+    before.push(before[at].union(Group.of([species])))
+  }
+
   spans.map(span => before[span.to].without(before[span.from]))
 }
 
 // Each branch splits the species in two, and its group is the side away from the outgroup.
 fn rooted_on(outgroup: Species, groups: [Group], species: Group) -> List<Group> {
+  proved require form_a_tree(groups, species) and species.has(outgroup)
   claim every group in result { not group.has(outgroup) }
+  claim form_a_tree(result, species)
 
   sides = groups + [Group.of([outgroup])]
   sides.map(side => if side.has(outgroup) { species.without(side) } else { side })
@@ -89,22 +175,72 @@ pub fn is_informative(group: Group, species_count: Int) -> Bool {
   1 < group.count() < species_count
 }
 
+pub proof fn informative_means_proper(group: Group, species: Group) {
+  require species.holds(group)
+  claim is_informative(group, species.count()) == is_proper(group, species)
+
+  groups.count_shows_several(group)
+  groups.parts_are_smaller(species, group)
+  if group.holds(species) { groups.only_members_matter(group, species) }
+}
+
 fn Tree.of(groups: [Group], species: Group) -> Tree {
+  proved require form_a_tree(groups, species)
+  claim every group: Group {
+    result.groups.has(group) == (groups.has(group) and is_proper(group, species))
+  }
+
+  prove every group in groups {
+    is_informative(group, species.count()) == is_proper(group, species)
+  } by {
+    informative_means_proper(group, species)
+  }
+
   Tree { groups: Set.of(groups.filter(group => is_informative(group, species.count()))) }
 }
 
 // Returns the same trees with these species cut out of each.
 pub fn Forest.without(self, removed: Group) -> Forest {
-  claim result.trees.size == @trees.size
+  claim result.trees.size == @trees.size and result.names == @names
+  claim result.species.is_rest_of(@species, removed)
+  claim every at, tree in @trees {
+    every group: Group {
+      result.trees[at].groups.has(group)
+        == (tree.leaves_behind(group, removed) and is_proper(group, result.species))
+    }
+  }
 
   species = @species.without(removed)
-  trees = @trees.map(tree => Tree.of(tree.groups.map(group => group.without(removed)), species))
+  trees = @trees.map(tree => tree.without(removed, species))
   Forest { names: @names, species, trees }
+}
+
+// `left` is the species that remain.
+fn Tree.without(self, removed: Group, left: Group) -> Tree {
+  proved require every group: Group {
+    every species: Species {
+      if @groups.has(group) and group.has(species) { removed.has(species) or left.has(species) }
+    }
+  }
+
+  claim every group: Group {
+    result.groups.has(group) == (@leaves_behind(group, removed) and is_proper(group, left))
+  }
+
+  rests = @groups.map(group => group.without(removed))
+  prove every rest in rests { @leaves_behind(rest, removed) }
+  prove every whole in @groups {
+    any rest in rests { rest.is_rest_of(whole, removed) }
+  }
+
+  Tree.of(rests, left)
 }
 
 pub fn Forest.find(self, name: Str) -> Species { find_name(@names, name) }
 
 // Finds a name that the user typed, in which an underscore may stand for a space as in a file.
 fn find_name(names: [Text], name: Str) -> Species {
+  claim if succeeds { result < names.size }
+
   names.find(name) else names.find(name.replace("_", " ")) else fail Problem.unknown_species(name)
 }

@@ -51,6 +51,13 @@ pub spec fn Group.has_several(self) -> Bool {
   }
 }
 
+// This is what's left of `whole` once the species that are `removed` are cut out.
+pub spec fn Group.is_rest_of(self, whole: Group, removed: Group) -> Bool {
+  every species: Species {
+    @has(species) == (whole.has(species) and not removed.has(species))
+  }
+}
+
 pub fn Group.of(members: [Species]) -> Group {
   claim every species: Species { result.has(species) == members.has(species) }
 

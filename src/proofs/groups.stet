@@ -11,6 +11,14 @@ pub proof fn only_members_matter(a: Group, b: Group) {
   }
 }
 
+// The prover applies this wherever it meets two rests of one group.
+pub proof fn rests_are_equal(a: Group, b: Group, whole: Group, removed: Group) {
+  about a.is_rest_of(whole, removed), b.is_rest_of(whole, removed)
+  claim if a.is_rest_of(whole, removed) and b.is_rest_of(whole, removed) { a == b }
+
+  if a.is_rest_of(whole, removed) and b.is_rest_of(whole, removed) { only_members_matter(a, b) }
+}
+
 proof fn same_word(a: Group, b: Group, at: Size) {
   require every species: Species { a.has(species) == b.has(species) }
   require at < max(a.words.size, b.words.size)
