@@ -2,6 +2,8 @@
 import ./groups { Group, Species }
 import ./newick { WrittenTree }
 
+part proofs/forest
+
 // A single species and the set of all species are in every tree, so they aren't listed as groups.
 pub type Tree { pub readonly groups: Set<Group> }
   claim every a: Group {
@@ -34,13 +36,6 @@ pub spec fn Tree.leaves_behind(self, group: Group, removed: Group) -> Bool {
   any whole: Group { @groups.has(whole) and group.is_rest_of(whole, removed) }
 }
 
-// The groups could all be in one tree of these species.
-spec fn form_a_tree(groups: [Group], species: Group) -> Bool {
-  every a in groups {
-    species.holds(a) and every b in groups { a.fits_with(b) }
-  }
-}
-
 // A `tree` is counted from 1.
 pub type Problem =
   | no_trees
@@ -61,10 +56,88 @@ pub fn Problem.message(self) -> Text {
   }
 }
 
+// The written tree has each of the names once, and no others.
+spec fn has_each_once(written: WrittenTree, names: [Text]) -> Bool {
+  written.leaves.all_distinct(leaf => leaf)
+    and (every leaf in written.leaves { names.has(leaf) })
+    and every name in names { written.leaves.has(name) }
+}
+
+// One pair of the written tree's parentheses has just the group's species inside it.
+spec fn is_written(group: Group, written: WrittenTree, names: [Text]) -> Bool {
+  any span in written.spans { names_span(group, span, written.leaves, names) }
+}
+
+spec fn names_span(group: Group, span: newick.Span, leaves: [Text], names: [Text]) -> Bool {
+  every species: Species {
+    group.has(species)
+      == any at, leaf in leaves { span.from <= at < span.to and names.get(species) == leaf }
+  }
+}
+
+// The group is on one side or the other of a branch, which may be the outgroup's own.
+spec fn is_a_side(
+  group: Group,
+  written: WrittenTree,
+  names: [Text],
+  species: Group,
+  outgroup: Species,
+) -> Bool {
+  is_written(group, written, names)
+    or (any other: Group {
+      is_written(other, written, names) and group.is_rest_of(species, other)
+    })
+    or is_ingroup(group, species, outgroup)
+}
+
+spec fn is_ingroup(group: Group, species: Group, outgroup: Species) -> Bool {
+  every member: Species {
+    group.has(member) == (species.has(member) and member != outgroup)
+  }
+}
+
+// The tree has just the groups that were written, or with an outgroup, the sides away from it.
+spec fn Tree.is_reading_of(
+  self,
+  written: WrittenTree,
+  names: [Text],
+  species: Group,
+  outgroup: Species?,
+) -> Bool {
+  every group: Group {
+    @groups.has(group)
+      == (is_proper(group, species) and match outgroup {
+        none => is_written(group, written, names)
+        some(outsider) =>
+          not group.has(outsider) and is_a_side(group, written, names, species, outsider)
+      })
+  }
+}
+
 // Without an outgroup, each tree keeps the root that it was written with.
 pub fn Forest.of(written: [WrittenTree], outgroup_name: Str? = none) -> Forest {
   // No tree is dropped, even if it repeats another.
   claim if succeeds { result.trees.size == written.size }
+
+  claim if succeeds {
+    result.names.all_distinct(name => name)
+      and every species: Species { result.species.has(species) == (species < result.names.size) }
+  }
+
+  claim if succeeds {
+    every tree in written { has_each_once(tree, result.names) }
+  }
+
+  claim if succeeds {
+    every at, tree in written {
+      result.trees[at].is_reading_of(
+        tree,
+        result.names,
+        result.species,
+        if outgroup_name is some(name) { number_of(result.names, name) } else { none },
+      )
+    }
+  }
 
   first = written.first() else fail Problem.no_trees
   names = Set.of(first.leaves).keys().sorted()
@@ -75,21 +148,33 @@ pub fn Forest.of(written: [WrittenTree], outgroup_name: Str? = none) -> Forest {
 
   var trees = List<Tree>()
   for index, tree in written {
+    invariant trees.size == index
     invariant every earlier in trees { earlier.is_over(species) }
+    invariant every at in 0..index { has_each_once(written[at], names) }
+    invariant every at in 0..index {
+      trees[at].is_reading_of(written[at], names, species, outgroup)
+    }
 
     if tree.is_unrooted and outgroup is none { fail Problem.no_root(index + 1) }
     leaves = number_leaves(tree.leaves, numbers, index + 1)
+    prove has_each_once(tree, names)
     var groups = enclosed_groups(leaves, tree.spans)
-    proof nested_spans_form_a_tree(tree.spans, leaves, groups, species)
+    spec enclosed = groups
+    proof nested_spans_form_a_tree(tree.spans, leaves, enclosed, species)
+    proof enclosed_are_written(enclosed, leaves, tree, names)
     if outgroup is some(outsider) { groups = rooted_on(outsider, groups, species) }
-    trees.push(Tree.of(groups, species))
+    read = Tree.of(groups, species)
+    proof read_as_written(read, groups, enclosed, tree, names, species, outgroup)
+    trees.push(read)
   }
 
   Forest { names, species, trees }
 }
 
 fn number_names(names: [Text]) -> Map<Text, Species> {
+  proved require names.all_distinct(name => name)
   claim every name, species in result { species < names.size and names[species] == name }
+  claim every species, name in names { result.get(name) == species }
 
   var numbers = Map<Text, Species>()
   for species, name in names { numbers[name] = species }
@@ -106,6 +191,10 @@ fn number_leaves(leaves: [Text], numbers: Map<Text, Species>, tree: Int) -> List
     every at, name in leaves { numbers.get(name) == result[at] }
   }
 
+  claim if succeeds {
+    every _, species in numbers { result.has(species) }
+  }
+
   var seen = Set<Species>()
   for done, name in leaves {
     invariant seen.size == done
@@ -120,24 +209,6 @@ fn number_leaves(leaves: [Text], numbers: Map<Text, Species>, tree: Int) -> List
   }
 
   seen.keys()
-}
-
-spec fn encloses(span: newick.Span, leaves: [Species], group: Group) -> Bool {
-  every species: Species {
-    group.has(species) == any at, leaf in leaves { span.from <= at < span.to and leaf == species }
-  }
-}
-
-proof fn nested_spans_form_a_tree(
-  spans: [newick.Span],
-  leaves: [Species],
-  groups: [Group],
-  species: Group,
-) {
-  require newick.are_nested(spans), leaves.all_distinct(leaf => leaf)
-  require every leaf in leaves { species.has(leaf) }
-  require groups.size == spans.size, every at, span in spans { encloses(span, leaves, groups[at]) }
-  claim form_a_tree(groups, species)
 }
 
 fn enclosed_groups(leaves: [Species], spans: [newick.Span]) -> List<Group> {
@@ -165,23 +236,19 @@ fn rooted_on(outgroup: Species, groups: [Group], species: Group) -> List<Group> 
   proved require form_a_tree(groups, species) and species.has(outgroup)
   claim every group in result { not group.has(outgroup) }
   claim form_a_tree(result, species)
+  claim every group: Group {
+    result.has(group) == is_far_side(group, groups, species, outgroup)
+  }
 
   sides = groups + [Group.of([outgroup])]
-  sides.map(side => if side.has(outgroup) { species.without(side) } else { side })
+  far_sides = sides.map(side => if side.has(outgroup) { species.without(side) } else { side })
+  proof turned_sides(sides, far_sides, groups, species, outgroup)
+  far_sides
 }
 
 // Whether a group says anything about a tree of this many species.
 pub fn is_informative(group: Group, species_count: Int) -> Bool {
   1 < group.count() < species_count
-}
-
-pub proof fn informative_means_proper(group: Group, species: Group) {
-  require species.holds(group)
-  claim is_informative(group, species.count()) == is_proper(group, species)
-
-  groups.count_shows_several(group)
-  groups.parts_are_smaller(species, group)
-  if group.holds(species) { groups.only_members_matter(group, species) }
 }
 
 fn Tree.of(groups: [Group], species: Group) -> Tree {
@@ -238,9 +305,14 @@ fn Tree.without(self, removed: Group, left: Group) -> Tree {
 
 pub fn Forest.find(self, name: Str) -> Species { find_name(@names, name) }
 
-// Finds a name that the user typed, in which an underscore may stand for a space as in a file.
 fn find_name(names: [Text], name: Str) -> Species {
-  claim if succeeds { result < names.size }
+  number_of(names, name) else fail Problem.unknown_species(name)
+}
 
-  names.find(name) else names.find(name.replace("_", " ")) else fail Problem.unknown_species(name)
+// Finds a name that the user typed, in which an underscore may stand for a space as in a file.
+fn number_of(names: [Text], name: Str) -> Species? {
+  claim if result is some(species) { species < names.size }
+  claim if names.has(name) { result is some(species) and names[species] == name }
+
+  names.find(name) else names.find(name.replace("_", " "))
 }
