@@ -45,6 +45,10 @@ pub spec fn Group.fits_with(self, other: Group) -> Bool {
   @holds(other) or other.holds(self) or not @overlaps(other)
 }
 
+pub spec fn Group.has_some(self) -> Bool {
+  any species: Species { @has(species) }
+}
+
 pub spec fn Group.has_several(self) -> Bool {
   any a: Species {
     any b: Species { a != b and @has(a) and @has(b) }

@@ -1,7 +1,9 @@
 // Builds one tree from the agreed groups, and rotates its branches into a ladder.
 import ./consensus { Threshold, agreed_groups, deserves_drawing, support }
-import ./forest { Forest }
-import ./groups { Group }
+import ./forest { Forest, is_proper }
+import ./groups { Group, Species }
+
+part proofs/ladder
 
 // A species, a group or the root. `count` is how many trees have it.
 pub data Node { members: Group, count: Int }
@@ -9,19 +11,61 @@ pub data Node { members: Group, count: Int }
 // A node's position in `Ladder.nodes`.
 pub type NodeId = Size
 
-pub data Ladder {
-  nodes: List<Node>,             // Smaller nodes come first, so children precede their parent.
-  children: List<List<NodeId>>,  // Each node's children, from the top of the picture down.
+pub type Ladder {
+  // Smaller nodes come first, so children precede their parent.
+  pub readonly nodes: List<Node>,
+  // Each node's children, from the top of the picture down.
+  pub readonly children: List<List<NodeId>>,
+}
+  claim can_be_joined(@nodes)
+  claim are_linked(@nodes, @children)
+
+// The nodes fit into one tree with none twice, a root at the end and a node for each species.
+pub spec fn can_be_joined(nodes: [Node]) -> Bool {
+  nodes.size > 0
+    and (every node in nodes {
+      node.members.has_some() and nodes[nodes.size - 1].members.holds(node.members)
+    })
+    and (every later in 0..nodes.size {
+      every earlier in 0..later {
+        nodes[earlier].members.fits_with(nodes[later].members)
+          and not nodes[earlier].members.holds(nodes[later].members)
+      }
+    })
+    and every species: Species {
+      if nodes[nodes.size - 1].members.has(species) {
+        any node in nodes { node.members.has(species) and not node.members.has_several() }
+      }
+    }
+}
+
+// Each node is listed once, as a child of the first later node that holds it.
+pub spec fn are_linked(nodes: [Node], children: [List<NodeId>]) -> Bool {
+  children.size == nodes.size and every parent, listed in children {
+    listed.all_distinct(child => child)
+      and every child: NodeId { listed.has(child) == is_parent(nodes, parent, child) }
+  }
+}
+
+pub spec fn is_parent(nodes: [Node], parent: Int, child: Int) -> Bool {
+  0 <= child < parent < nodes.size
+    and nodes[parent].members.holds(nodes[child].members)
+    and every between in child + 1..parent {
+      not nodes[between].members.holds(nodes[child].members)
+    }
 }
 
 // A line of the ladder's outline. `is_last` means that no sibling follows.
 pub data Step { node: NodeId, depth: Size, is_last: Bool }
 
 pub fn Ladder.of(trees: Forest, threshold: Threshold) -> Ladder {
+  proved require trees.species.has_some()
+  claim result.nodes[result.root()].members == trees.species
+
   // Apart from the root and the species, the nodes are just the groups that deserve drawing.
   claim every node in result.nodes {
     node.members == trees.species
-      or is_single(node.members)
+      or not node.members.has_several()
       or (node.count == support(trees.trees, node.members)
         and deserves_drawing(node.count, trees.trees.size, threshold))
   }
@@ -32,22 +76,42 @@ pub fn Ladder.of(trees: Forest, threshold: Threshold) -> Ladder {
     }
   }
 
-  count = trees.trees.size
-  var nodes = trees.species.members().map(species => Node { members: Group.of([species]), count })
-  if nodes.size > 1 { nodes.push(Node { members: trees.species, count }) }
-  nodes += agreed_groups(trees.trees, threshold)
-    .map((members, agreeing) => Node { members, count: agreeing })
+  var nodes = list_nodes(trees, threshold)
+  spec unsorted = nodes
   nodes.sort_by(node => ladder_key(node.members))
+  proof sorted_nodes_can_be_joined(unsorted, nodes, trees.species)
   children = link(nodes)
   Ladder { nodes, children }
 }
 
-spec fn is_single(group: Group) -> Bool {
-  every a: Size {
-    every b: Size {
-      if group.has(a) and group.has(b) { a == b }
+// Lists the species, the root and the groups to draw.
+fn list_nodes(trees: Forest, threshold: Threshold) -> List<Node> {
+  proved require trees.species.has_some()
+  claim are_a_hierarchy(result, trees.species)
+  claim every node in result {
+    node.members == trees.species
+      or not node.members.has_several()
+      or (node.count == support(trees.trees, node.members)
+        and deserves_drawing(node.count, trees.trees.size, threshold))
+  }
+
+  claim every group: Group {
+    if deserves_drawing(support(trees.trees, group), trees.trees.size, threshold) {
+      any node in result { node.members == group }
     }
   }
+
+  count = trees.trees.size
+  var nodes = trees.species.members().map(species => Node { members: Group.of([species]), count })
+  proof leaves_are_single(nodes, trees.species.members(), trees.species)
+  spec leaves = nodes
+  if nodes.size > 1 { nodes.push(Node { members: trees.species, count }) }
+  proof star_is_a_hierarchy(leaves, nodes, trees.species)
+  forks = agreed_groups(trees.trees, threshold)
+    .map((members, agreeing) => Node { members, count: agreeing })
+  proof majorities_fit(forks, trees)
+  proof forks_keep_a_hierarchy(nodes, forks, trees.species)
+  nodes + forks
 }
 
 // At each fork the smaller branch goes on top, and branches of one size go by their first name.
@@ -55,9 +119,19 @@ fn ladder_key(members: Group) -> (Int, Int) { (members.count(), members.members(
 
 // Hangs each node from the smallest other node that holds it.
 fn link(nodes: [Node]) -> List<List<NodeId>> {
+  claim are_linked(nodes, result)
+
   var children = List.filled(nodes.size, List<NodeId>())
   for child, node in nodes {
+    invariant children.size == nodes.size
+    invariant every parent, listed in children {
+      listed.all_distinct(id => id) and every id: NodeId {
+        listed.has(id) == (id < child and is_parent(nodes, parent, id))
+      }
+    }
+
     if nodes[child + 1..].find_where(larger => larger.members.has_all(node.members)) is some(gap) {
+      prove is_parent(nodes, child + 1 + gap, child)
       children[child + 1 + gap].push(child)
     }
   }

@@ -1,0 +1,130 @@
+// Why the agreed groups make one tree.
+part of ladder
+
+// The nodes, in any order, are different parts of one tree, which has a root and each species.
+spec fn are_a_hierarchy(nodes: [Node], species: Group) -> Bool {
+  nodes.all_distinct(node => node.members)
+    and (every node in nodes { node.members.has_some() and species.holds(node.members) })
+    and (every a in nodes {
+      every b in nodes { a.members.fits_with(b.members) }
+    })
+    and (any node in nodes { node.members == species })
+    and has_each_leaf(nodes, species)
+}
+
+spec fn has_each_leaf(nodes: [Node], species: Group) -> Bool {
+  every member: Species {
+    if species.has(member) {
+      any node in nodes { node.members.has(member) and not node.members.has_several() }
+    }
+  }
+}
+
+spec fn are_leaves(nodes: [Node], species: Group) -> Bool {
+  nodes.all_distinct(node => node.members)
+    and (every node in nodes {
+      node.members.has_some() and not node.members.has_several() and species.holds(node.members)
+    })
+    and has_each_leaf(nodes, species)
+}
+
+proof fn leaves_are_single(leaves: [Node], members: [Species], species: Group) {
+  require members.all_distinct(member => member), leaves.size == members.size
+  require every member: Species { members.has(member) == species.has(member) }
+  require every at, leaf in leaves {
+    every member: Species { leaf.members.has(member) == (member == members[at]) }
+  }
+
+  claim are_leaves(leaves, species)
+  claim if leaves.size > 1 { species.has_several() }
+
+  prove every at, leaf in leaves { leaf.members.has(members[at]) and species.has(members[at]) }
+  prove if leaves.size > 1 { species.has(members[0]) and species.has(members[1]) }
+}
+
+proof fn star_is_a_hierarchy(leaves: [Node], nodes: [Node], species: Group) {
+  require species.has_some(), are_leaves(leaves, species)
+  require if leaves.size > 1 {
+    species.has_several()
+      and nodes.size == leaves.size + 1
+      and nodes[..leaves.size] == leaves
+      and nodes[leaves.size].members == species
+  } else {
+    nodes == leaves
+  }
+
+  claim are_a_hierarchy(nodes, species)
+  claim every node in nodes { node.members == species or not node.members.has_several() }
+
+  prove leaves.size > 0
+
+  if leaves.size == 1 { groups.only_members_matter(leaves[0].members, species) }
+  prove has_each_leaf(nodes, species)
+}
+
+proof fn majorities_fit(forks: [Node], trees: Forest) {
+  require every fork in forks { 2 * support(trees.trees, fork.members) > trees.trees.size }
+  claim every fork in forks { is_proper(fork.members, trees.species) }
+  claim every a in forks {
+    every b in forks { a.members.fits_with(b.members) }
+  }
+
+  prove every a in forks {
+    every b in forks {
+      a.members.fits_with(b.members) and is_proper(a.members, trees.species)
+    }
+  } by {
+    counts_overlap(
+      trees.trees,
+      tree => tree.groups.has(a.members),
+      tree => tree.groups.has(b.members),
+    )
+  }
+}
+
+proof fn forks_keep_a_hierarchy(star: [Node], forks: [Node], species: Group) {
+  require are_a_hierarchy(star, species), forks.all_distinct(fork => fork.members)
+  require every node in star { node.members == species or not node.members.has_several() }
+  require every fork in forks { is_proper(fork.members, species) }
+  require every a in forks {
+    every b in forks { a.members.fits_with(b.members) }
+  }
+
+  claim are_a_hierarchy(star + forks, species)
+
+  prove every node in star {
+    every fork in forks {
+      node.members != fork.members
+        and node.members.fits_with(fork.members)
+        and fork.members.fits_with(node.members)
+    }
+  }
+
+  prove has_each_leaf(star + forks, species)
+}
+
+proof fn sorted_nodes_can_be_joined(unsorted: [Node], nodes: [Node], species: Group) {
+  require are_a_hierarchy(unsorted, species), is_permutation(nodes, unsorted)
+  require every later in 0..nodes.size {
+    every earlier in 0..later {
+      nodes[earlier].members.count() <= nodes[later].members.count()
+    }
+  }
+
+  claim can_be_joined(nodes)
+  claim nodes[nodes.size - 1].members == species
+
+  permutation_distinct(nodes, unsorted, node => node.members)
+  prove every node in nodes { unsorted.has(node) }
+  prove every node in unsorted { nodes.has(node) }
+  prove are_a_hierarchy(nodes, species)
+  prove every later in 0..nodes.size {
+    every earlier in 0..later { not nodes[earlier].members.holds(nodes[later].members) }
+  } by {
+    if nodes[earlier].members.holds(nodes[later].members) {
+      groups.parts_are_smaller(nodes[earlier].members, nodes[later].members)
+    }
+  }
+
+  prove nodes[nodes.size - 1].members == species
+}
