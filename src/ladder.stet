@@ -145,13 +145,109 @@ pub fn Ladder.is_leaf(self, node: NodeId) -> Bool { @children[node].is_empty() }
 
 pub fn Ladder.is_group(self, node: NodeId) -> Bool { not @is_leaf(node) and node != @root() }
 
+// The tips are just the nodes with one species.
+pub proof fn tips_are_single(ladder: Ladder, node: NodeId) {
+  require node < ladder.nodes.size
+  claim ladder.is_leaf(node) == not ladder.nodes[node].members.has_several()
+
+  if ladder.children[node].first() is some(child) { prove is_parent(ladder.nodes, node, child) }
+
+  prove every species: Species {
+    if ladder.nodes[node].members.has_several() and ladder.nodes[node].members.has(species) {
+      not ladder.is_leaf(node)
+    }
+  } by {
+    one_branch_has(ladder, node, species)
+  }
+}
+
+// Each species of the tree is at exactly one tip, and no other species is at any.
+pub proof fn each_species_is_one_tip(ladder: Ladder, species: Species) {
+  claim ladder.tips_with(species) == Int(ladder.nodes[ladder.root()].members.has(species))
+
+  prove every id, node in ladder.nodes { ladder.is_leaf(id) == not node.members.has_several() } by {
+    tips_are_single(ladder, id)
+  }
+
+  ids = range_list(0, ladder.nodes.size)
+  if ladder.nodes.find_where(node => node.members.has(species) and not node.members.has_several())
+      is some(tip) {
+    prove every id, node in ladder.nodes {
+      id == tip or not node.members.has(species) or node.members.has_several()
+    }
+
+    count_differs_at(
+      ids,
+      tip,
+      id => ladder.is_leaf(id) and ladder.nodes[id].members.has(species),
+      _ => false,
+    )
+  }
+}
+
+pub spec fn Ladder.tips_with(self, species: Species) -> Int {
+  range_list(0, @nodes.size).count(id => @is_leaf(id) and @nodes[id].members.has(species))
+}
+
+// A fork has two or more branches, and each of its species goes to exactly one of them. So the
+// tips below a node are just its members.
+pub proof fn forks_share_their_species_out(ladder: Ladder, fork: NodeId, species: Species) {
+  require fork < ladder.nodes.size, not ladder.is_leaf(fork)
+  claim ladder.children[fork].size >= 2
+  claim ladder.children[fork].count(child => ladder.nodes[child].members.has(species))
+    == Int(ladder.nodes[fork].members.has(species))
+
+  tips_are_single(ladder, fork)
+  children = ladder.children[fork]
+  prove every child in children { is_parent(ladder.nodes, fork, child) }
+  prove every member: Species {
+    if ladder.nodes[fork].members.has(member) {
+      any child in children { ladder.nodes[child].members.has(member) }
+    }
+  } by {
+    one_branch_has(ladder, fork, member)
+  }
+
+  prove not ladder.nodes[children[0]].members.holds(ladder.nodes[fork].members)
+  if children.find_where(child => ladder.nodes[child].members.has(species)) is some(at) {
+    siblings_are_apart(ladder, fork, at)
+    count_differs_at(children, at, child => ladder.nodes[child].members.has(species), _ => false)
+  }
+}
+
 // Lists the nodes from the top of the picture down, each just before its children.
 pub fn Ladder.outline(self) -> List<Step> {
+  // Each node is listed exactly once.
+  claim every step in result { step.node < @nodes.size }
+  claim every node in 0..@nodes.size { result.count(step => step.node == node) == 1 }
+
   var steps = List<Step>()
   var waiting: List<Step> = [Step { node: @root(), depth: 0, is_last: true }]
   while waiting.pop() is some(step) {
+    invariant every listed in steps { listed.node < @nodes.size }
+    invariant every next in waiting { next.node < @nodes.size }
+    invariant every id in 0..@nodes.size {
+      steps.count(listed => listed.node == id) + waiting.count(next => @is_above(next.node, id))
+        == 1
+    }
+
     children = @children[step.node]
+    spec others = waiting
+    prove every id in 0..@nodes.size {
+      Int(@is_above(step.node, id))
+        == Int(step.node == id) + children.count(child => @is_above(child, id))
+    } by {
+      one_branch_leads_to(self, step.node, id)
+    }
+
     for at, node in reverse children {
+      invariant every next in waiting { next.node < @nodes.size }
+      invariant every id in 0..@nodes.size {
+        waiting.count(next => @is_above(next.node, id))
+          == others.count(next => @is_above(next.node, id))
+            + children[at..].count(child => @is_above(child, id))
+      }
+
       waiting.push(Step { node, depth: step.depth + 1, is_last: at == children.size - 1 })
     }
 

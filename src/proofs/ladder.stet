@@ -128,3 +128,76 @@ proof fn sorted_nodes_can_be_joined(unsorted: [Node], nodes: [Node], species: Gr
 
   prove nodes[nodes.size - 1].members == species
 }
+
+// The node is `top` itself, or is somewhere below it.
+spec fn Ladder.is_above(self, top: Int, node: Int) -> Bool {
+  0 <= top < @nodes.size
+    and 0 <= node < @nodes.size
+    and @nodes[top].members.holds(@nodes[node].members)
+}
+
+// Going up from parent to parent can't miss a node that holds the one it started from.
+proof fn some_branch_leads_to(ladder: Ladder, top: Int, node: Int) {
+  require ladder.is_above(top, node), top != node
+  claim any child in ladder.children[top] { ladder.is_above(child, node) }
+  decreases ladder.nodes.size - node
+
+  prove node < top
+
+  members = ladder.nodes[node].members
+  if ladder.nodes[node + 1..top].find_where(larger => larger.members.holds(members)) is some(gap) {
+    between = node + 1 + gap
+    prove ladder.nodes[between].members.overlaps(ladder.nodes[top].members)
+    prove ladder.is_above(top, between)
+    some_branch_leads_to(ladder, top, between)
+  } else {
+    prove every between in node + 1..top { not ladder.is_above(between, node) }
+    prove ladder.children[top].has(node)
+  }
+}
+
+proof fn siblings_are_apart(ladder: Ladder, fork: NodeId, at: Size) {
+  require fork < ladder.nodes.size, at < ladder.children[fork].size
+  claim every other, sibling in ladder.children[fork] {
+    other == at
+      or not ladder.nodes[sibling].members.overlaps(ladder.nodes[ladder.children[fork][at]].members)
+  } by {
+    child = ladder.children[fork][at]
+    prove is_parent(ladder.nodes, fork, child) and is_parent(ladder.nodes, fork, sibling)
+    prove other == at or child != sibling
+    cases child < sibling
+  }
+}
+
+proof fn one_branch_leads_to(ladder: Ladder, top: NodeId, node: NodeId) {
+  require top < ladder.nodes.size, node < ladder.nodes.size
+  claim Int(ladder.is_above(top, node))
+    == Int(top == node) + ladder.children[top].count(child => ladder.is_above(child, node))
+
+  children = ladder.children[top]
+  prove every child in children { is_parent(ladder.nodes, top, child) }
+  if children.find_where(child => ladder.is_above(child, node)) is some(at) {
+    siblings_are_apart(ladder, top, at)
+    prove ladder.nodes[node].members.has_some()
+    prove every other, sibling in children { other == at or not ladder.is_above(sibling, node) }
+    count_differs_at(children, at, child => ladder.is_above(child, node), _ => false)
+    prove ladder.is_above(top, node) and top != node
+  } else if ladder.is_above(top, node) and top != node {
+    some_branch_leads_to(ladder, top, node)
+  }
+}
+
+proof fn one_branch_has(ladder: Ladder, fork: NodeId, species: Species) {
+  require fork < ladder.nodes.size
+  require ladder.nodes[fork].members.has_several(), ladder.nodes[fork].members.has(species)
+  claim any child in ladder.children[fork] {
+    child < fork and ladder.nodes[child].members.has(species)
+  }
+
+  prove ladder.nodes[ladder.root()].members.has(species)
+
+  if ladder.nodes.find_where(node => node.members.has(species) and not node.members.has_several())
+      is some(tip) {
+    some_branch_leads_to(ladder, fork, tip)
+  }
+}
