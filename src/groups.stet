@@ -85,9 +85,7 @@ pub fn Group.union(self, other: Group) -> Group {
 }
 
 pub fn Group.without(self, other: Group) -> Group {
-  claim every species: Species {
-    result.has(species) == (@has(species) and not other.has(species))
-  }
+  claim result.is_rest_of(self, other)
 
   from_words(List.filled_by(@words.size, at => @word(at) & ~other.word(at)))
 }

@@ -60,7 +60,7 @@ pub data Step { node: NodeId, depth: Size, is_last: Bool }
 
 pub fn Ladder.of(trees: Forest, threshold: Threshold) -> Ladder {
   proved require trees.species.has_some()
-  claim result.nodes[result.root()].members == trees.species
+  claim result.species() == trees.species
 
   // Apart from the root and the species, the nodes are just the groups that deserve drawing.
   claim every node in result.nodes {
@@ -141,6 +141,8 @@ fn link(nodes: [Node]) -> List<List<NodeId>> {
 
 pub fn Ladder.root(self) -> NodeId { @nodes.size - 1 }
 
+pub spec fn Ladder.species(self) -> Group { @nodes[@root()].members }
+
 pub fn Ladder.is_leaf(self, node: NodeId) -> Bool { @children[node].is_empty() }
 
 pub fn Ladder.is_group(self, node: NodeId) -> Bool { not @is_leaf(node) and node != @root() }
@@ -163,7 +165,7 @@ pub proof fn tips_are_single(ladder: Ladder, node: NodeId) {
 
 // Each species of the tree is at exactly one tip, and no other species is at any.
 pub proof fn each_species_is_one_tip(ladder: Ladder, species: Species) {
-  claim ladder.tips_with(species) == Int(ladder.nodes[ladder.root()].members.has(species))
+  claim ladder.tips_with(species) == Int(ladder.species().has(species))
 
   prove every id, node in ladder.nodes { ladder.is_leaf(id) == not node.members.has_several() } by {
     tips_are_single(ladder, id)

@@ -103,6 +103,14 @@ pub proof fn count_shows_several(group: Group) {
   }
 }
 
+pub proof fn some_count(group: Group) {
+  require group.has_some()
+  claim group.count() > 0
+
+  last = group.words.size - 1
+  prove last >= 0 and ones(group.words[last..]) > 0 and ones(group.words[..last]) >= 0
+}
+
 proof fn end_bits(word: u64) {
   require word != 0
   claim 0 <= word.trailing_zeros() < 64 and has_bit(word, word.trailing_zeros())
