@@ -163,6 +163,14 @@ pub proof fn tips_are_single(ladder: Ladder, node: NodeId) {
   }
 }
 
+// The forks that get a count are just the nodes with several species, but not all of them.
+pub proof fn forks_are_proper(ladder: Ladder, node: NodeId) {
+  require node < ladder.nodes.size
+  claim ladder.is_group(node) == is_proper(ladder.nodes[node].members, ladder.species())
+
+  tips_are_single(ladder, node)
+}
+
 // Each species of the tree is at exactly one tip, and no other species is at any.
 pub proof fn each_species_is_one_tip(ladder: Ladder, species: Species) {
   claim ladder.tips_with(species) == Int(ladder.species().has(species))

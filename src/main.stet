@@ -42,6 +42,20 @@ table Misuse      | message: Str {
 }
 
 fn run(options: Options) {
+  // What's shown comes from all the trees that were read, at the threshold that was asked for.
+  claim before Forest.of(written, _) {
+    any read_trees(_) returned read { written == read }
+  }
+
+  claim before Summary.of(counted, threshold, _) {
+    threshold == options.threshold
+      and any Forest.of(_, _) returned read { identical(counted, read) }
+  }
+
+  claim before unstable.find(_, threshold) {
+    threshold == options.threshold and not options.no_search
+  }
+
   if options.file is some(file)
       and options.out is some(out)
       and io.is_same_file(file.path(), out.path()) {

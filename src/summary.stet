@@ -1,9 +1,9 @@
 // Works out everything that the report and the picture show.
-import ./consensus { Threshold }
-import ./forest { Forest }
-import ./groups { Group }
+import ./consensus { Threshold, deserves_drawing, support }
+import ./forest { Forest, is_proper }
+import ./groups { Group, Species }
 import ./homes { Place, Wanderer }
-import ./ladder { Ladder, NodeId }
+import ./ladder { Ladder, NodeId, each_species_is_one_tip, forks_are_proper }
 
 pub data Summary {
   names: List<Text>,
@@ -14,11 +14,73 @@ pub data Summary {
   blurred_group_count: Size,  // how many groups would be drawn if no specimen were left out
 }
 
+// How many of the trees have the group, once the specimens that are `aside` are cut out of them.
+spec fn support_without(trees: Forest, aside: Group, group: Group) -> Int {
+  trees.trees.count(tree => tree.leaves_behind(group, aside))
+}
+
 // The specimens that are `aside` are shown separately.
 pub fn Summary.of(trees: Forest, threshold: Threshold, aside: Group) -> Summary {
   require not aside.has_all(trees.species)
 
-  ladder = Ladder.of(trees.without(aside), threshold)
+  claim result.names == trees.names
+    and result.tree_count == trees.trees.size
+    and result.threshold == threshold
+  claim result.ladder.species().is_rest_of(trees.species, aside)
+
+  // A fork is drawn only if it deserves it, and its number is exact.
+  claim every id, node in result.ladder.nodes {
+    if result.ladder.is_group(id) {
+      node.count == support_without(trees, aside, node.members)
+        and deserves_drawing(node.count, trees.trees.size, threshold)
+    }
+  }
+
+  // Every group that deserves it is drawn.
+  claim every group: Group {
+    if is_proper(group, result.ladder.species())
+        and deserves_drawing(support_without(trees, aside, group), trees.trees.size, threshold) {
+      any id, node in result.ladder.nodes { node.members == group and result.ladder.is_group(id) }
+    }
+  }
+
+  // No species is lost or shown twice.
+  claim every species: Species {
+    if trees.species.has(species) {
+      result.ladder.tips_with(species) == Int(not aside.has(species))
+        and result.wanderers.count(wanderer => wanderer.members.has(species))
+          == Int(aside.has(species))
+    }
+  }
+
+  claim every wanderer in result.wanderers {
+    wanderer.homes.sum(home => home.count) == trees.trees.size and every specimen: Species {
+      if wanderer.members.has(specimen) {
+        homes.are_homes_of(wanderer.homes, specimen, trees.trees, aside, result.ladder)
+      }
+    }
+  }
+
+  rest = trees.without(aside)
+  ladder = Ladder.of(rest, threshold)
+  prove every group: Group {
+    if is_proper(group, rest.species) {
+      support(rest.trees, group) == support_without(trees, aside, group)
+    }
+  }
+
+  prove every id, node in ladder.nodes {
+    ladder.is_group(id) == is_proper(node.members, ladder.species())
+  } by {
+    forks_are_proper(ladder, id)
+  }
+
+  prove every species: Species {
+    ladder.tips_with(species) == Int(ladder.species().has(species))
+  } by {
+    each_species_is_one_tip(ladder, species)
+  }
+
   wanderers = homes.find_wanderers(trees, aside, ladder)
   blurred_group_count = consensus.agreed_groups(trees.trees, threshold).size
   Summary {
