@@ -102,6 +102,6 @@ pub fn search_faults(trees: [Model], named: Str, aside: Str, percent: Int) -> Li
   faults
 }
 
-fn clarity(trees: [Model], aside: Str, percent: Int) -> Int {
+pub fn clarity(trees: [Model], aside: Str, percent: Int) -> Int {
   drawn_groups(trees, aside, percent).values().sum()
 }

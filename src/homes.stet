@@ -258,7 +258,7 @@ fn has_branch(tree: Tree, relatives: Group, specimen: Species, aside: Group) -> 
   claim result == is_branch_without(relatives, specimen, tree, aside)
 
   proof groups.count_shows_several(relatives)
-  proof groups.some_count(relatives)
+  proof groups.count_shows_some(relatives)
   relatives.count() == 1
     or tree.groups.any(group => not group.has(specimen) and group.without(aside) == relatives)
 }

@@ -18,15 +18,20 @@ type Suspect { members: Group, gain: Int, relief: Int }
 
 // Returns fewer than half the species, so that those that jump are a minority.
 pub fn find(trees: Forest, threshold: Threshold) -> Group {
+  claim if trees.species.count() > 0 { 2 * result.count() < trees.species.count() }
+
   census = Census.of(trees, threshold)
   limit = (trees.species.count() - 1) / 2
   var aside = Group.of([])
+  prove aside.count() == 0 by { groups.count_shows_some(aside) }
   while improve(census, aside, limit) is some(better) { aside = better }
   aside
 }
 
 // Returns a choice of at most `limit` species that gives a clearer consensus, if it finds one.
 fn improve(census: Census, aside: Group, limit: Int) -> Group? {
+  claim if aside.count() <= limit and result is some(better) { better.count() <= limit }
+
   current = census.without(aside)
   suspects = current.suspects(limit - aside.count())
   worst = try suspects.max_by(suspect => suspect.gain)
@@ -43,8 +48,12 @@ fn improve(census: Census, aside: Group, limit: Int) -> Group? {
 
 // Leaves out the suspects that fit, in order, and then puts back all that do no harm.
 fn try_leaving_out(census: Census, already: Group, suspects: [Group], limit: Int) -> Group {
+  claim if already.count() <= limit { result.count() <= limit }
+
   var aside = already, batches = List<Group>()
   for suspect in suspects {
+    invariant if already.count() <= limit { aside.count() <= limit }
+
     if aside.has_all(suspect) or aside.union(suspect).count() > limit { continue }
     batches.push(suspect.without(aside))
     aside = aside.union(suspect)
@@ -52,7 +61,10 @@ fn try_leaving_out(census: Census, already: Group, suspects: [Group], limit: Int
 
   // The least suspicious go back first. Each return can make another harmless, so this repeats.
   loop {
+    invariant if already.count() <= limit { aside.count() <= limit }
+
     fewer = put_back(census, aside, batches.reversed() + singles(aside))
+    proof groups.parts_are_smaller(aside, fewer)
     if fewer == aside { return aside }
     aside = fewer
   }
@@ -62,6 +74,8 @@ fn try_leaving_out(census: Census, already: Group, suspects: [Group], limit: Int
 // aside. It goes by halves for speed: a census shrinks a lot once the species that jump are cut
 // out, and all the batches in a half can share one that lacks the rest.
 fn put_back(census: Census, take aside: Group, batches: [Group]) -> Group {
+  claim (old aside).holds(result)
+
   var others = copy aside
   for batch in batches { others = others.without(batch) }
   if others == aside { return aside }

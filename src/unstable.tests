@@ -1,5 +1,5 @@
-import ./diagram { search_faults }
-import ./samples { Sample, forest_of, letters }
+import ./diagram { clarity, search_faults }
+import ./samples { Sample, forest_of, group_of, letters }
 
 fn found(text: Str, threshold: Threshold = 50) -> Text {
   trees = forest_of(text)
@@ -58,4 +58,42 @@ test "no one species is wrongly in or out" (sample: Sample) {
   percent = each(50, 70, 100)
   aside = found(sample.written(), Threshold.units(percent * 10_000))
   expect search_faults(sample.models(), "", aside, percent) == []
+}
+
+test "a census that's cut twice is as clear as the plain trees" (
+  sample: Sample,
+  first: u32,
+  second: u32,
+) {
+  trees = forest_of(sample.written())
+  (early, late) = (sample.some_species(first), sample.some_species(second))
+  percent = each(50, 70, 100)
+  census = Census.of(trees, Threshold.units(percent * 10_000))
+  expect census.without(group_of(trees, early)).without(group_of(trees, late)).clarity()
+    == clarity(sample.models(), early + late, percent)
+}
+
+// The whole search seldom needs a second round of putting back, so this starts from poor guesses.
+test "whatever is suspected, only those that blur the result stay out" (
+  sample: Sample,
+  choice: u32,
+) {
+  trees = forest_of(sample.written())
+  suspects = singles(group_of(trees, sample.some_species(choice)))
+  percent = each(50, 100)
+  census = Census.of(trees, Threshold.units(percent * 10_000))
+  aside = letters(trees, try_leaving_out(census, Group.of([]), suspects, suspects.size))
+  for name in aside.chars {
+    expect clarity(sample.models(), aside.replace("{name}", ""), percent)
+      < clarity(sample.models(), aside, percent)
+  }
+}
+
+test "putting one specimen back can make another harmless" {
+  trees = forest_of("""
+    (((A,B),E),(D,(F,C))); (((B,E),(D,A)),(C,F)); (((F,C),B),(A,(D,E)));
+    (((B,C),D),(E,(F,A))); (((E,(A,F)),C),(B,D));
+    """)
+  suspects = singles(group_of(trees, "CDF"))
+  expect try_leaving_out(Census.of(trees, 50), Group.of([]), suspects, 3) == Group.of([])
 }

@@ -103,12 +103,15 @@ pub proof fn count_shows_several(group: Group) {
   }
 }
 
-pub proof fn some_count(group: Group) {
-  require group.has_some()
-  claim group.count() > 0
+pub proof fn count_shows_some(group: Group) {
+  claim (group.count() > 0) == group.has_some()
 
-  last = group.words.size - 1
-  prove last >= 0 and ones(group.words[last..]) > 0 and ones(group.words[..last]) >= 0
+  if group.words.size > 0 {
+    last = group.words.size - 1
+    end_bits(group.words[last])
+    prove group.has(last * 64 + group.words[last].trailing_zeros())
+    prove ones(group.words[last..]) > 0 and ones(group.words[..last]) >= 0
+  }
 }
 
 proof fn end_bits(word: u64) {
