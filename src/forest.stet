@@ -149,11 +149,6 @@ pub fn Forest.of(written: [WrittenTree], outgroup_name: Str? = none) -> Forest {
   var trees = List<Tree>()
   for index, tree in written {
     invariant trees.size == index
-    invariant every earlier in trees { earlier.is_over(species) }
-    invariant every at in 0..index { has_each_once(written[at], names) }
-    invariant every at in 0..index {
-      trees[at].is_reading_of(written[at], names, species, outgroup)
-    }
 
     if tree.is_unrooted and outgroup is none { fail Problem.no_root(index + 1) }
     leaves = number_leaves(tree.leaves, numbers, index + 1)

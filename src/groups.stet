@@ -110,7 +110,6 @@ pub fn Group.members(self) -> List<Species> {
   var members = List<Species>()
   for species in 0..@words.size * 64 {
     invariant every other: Species { members.has(other) == (other < species and @has(other)) }
-    invariant members.all_distinct(member => member)
 
     if @has(species) { members.push(species) }
   }

@@ -120,7 +120,6 @@ pub fn find_wanderers(trees: Forest, aside: Group, ladder: Ladder) -> List<Wande
   })
 
   spec entries = companions.entry_list()
-  prove every at, wanderer in wanderers { is_tally(wanderer.homes, entries[at].key) }
   prove every at, wanderer in wanderers {
     every specimen: Species {
       wanderer.members.has(specimen) == entries[at].value.has(specimen)
@@ -197,11 +196,7 @@ fn places_of(specimen: Species, trees: Forest, aside: Group, ladder: Ladder) -> 
   claim are_places_of(result, specimen, trees.trees, aside, ladder)
 
   var places = List<Place>()
-  for done, tree in trees.trees {
-    invariant are_places_of(places, specimen, trees.trees[..done], aside, ladder)
-
-    places.push(place_in(tree, specimen, aside, ladder))
-  }
+  for tree in trees.trees { places.push(place_in(tree, specimen, aside, ladder)) }
 
   places
 }

@@ -123,7 +123,6 @@ fn link(nodes: [Node]) -> List<List<NodeId>> {
 
   var children = List.filled(nodes.size, List<NodeId>())
   for child, node in nodes {
-    invariant children.size == nodes.size
     invariant every parent, listed in children {
       listed.all_distinct(id => id) and every id: NodeId {
         listed.has(id) == (id < child and is_parent(nodes, parent, id))
@@ -131,7 +130,6 @@ fn link(nodes: [Node]) -> List<List<NodeId>> {
     }
 
     if nodes[child + 1..].find_where(larger => larger.members.has_all(node.members)) is some(gap) {
-      prove is_parent(nodes, child + 1 + gap, child)
       children[child + 1 + gap].push(child)
     }
   }

@@ -41,18 +41,12 @@ pub fn read_tree(edit input: Scanner) -> WrittenTree {
   loop {
     invariant can_go_on(spans, open, leaves.size)
 
-    while eat(edit input, "(") {
-      invariant can_go_on(spans, open, leaves.size)
-
-      open.push(leaves.size)
-    }
+    while eat(edit input, "(") { open.push(leaves.size) }
 
     leaves.push(read_name(edit input))
     skip_length(edit input)
 
     while open.last() is some(from) and eat(edit input, ")") {
-      invariant can_go_on(spans, open, leaves.size)
-
       spans.push(Span { from, to: leaves.size })
       _ = open.pop()
       _ = read_label(edit input)  // A group's own label is a name or an earlier support value.

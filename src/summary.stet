@@ -72,6 +72,7 @@ pub fn Summary.of(trees: Forest, threshold: Threshold, aside: Group) -> Summary 
   prove every id, node in ladder.nodes {
     ladder.is_group(id) == is_proper(node.members, ladder.species())
   } by {
+    // So the tips and the root, which Ladder.of's claims leave out, are never drawn with a count.
     forks_are_proper(ladder, id)
   }
 

@@ -52,8 +52,6 @@ fn try_leaving_out(census: Census, already: Group, suspects: [Group], limit: Int
 
   var aside = already, batches = List<Group>()
   for suspect in suspects {
-    invariant if already.count() <= limit { aside.count() <= limit }
-
     if aside.has_all(suspect) or aside.union(suspect).count() > limit { continue }
     batches.push(suspect.without(aside))
     aside = aside.union(suspect)
@@ -61,8 +59,6 @@ fn try_leaving_out(census: Census, already: Group, suspects: [Group], limit: Int
 
   // The least suspicious go back first. Each return can make another harmless, so this repeats.
   loop {
-    invariant if already.count() <= limit { aside.count() <= limit }
-
     fewer = put_back(census, aside, batches.reversed() + singles(aside))
     proof groups.parts_are_smaller(aside, fewer)
     if fewer == aside { return aside }

@@ -38,7 +38,6 @@ proof fn enclosed_are_written(
   require every at, span in written.spans { encloses(span, leaves, enclosed[at]) }
   claim every group: Group { enclosed.has(group) == is_written(group, written, names) }
 
-  prove every at, span in written.spans { names_span(enclosed[at], span, written.leaves, names) }
   prove every group: Group {
     every at, span in written.spans {
       if names_span(group, span, written.leaves, names) { group == enclosed[at] }
@@ -54,7 +53,6 @@ pub proof fn informative_means_proper(group: Group, species: Group) {
 
   groups.count_shows_several(group)
   groups.parts_are_smaller(species, group)
-  if group.holds(species) { groups.only_members_matter(group, species) }
 }
 
 spec fn is_far_side(group: Group, groups: [Group], species: Group, outgroup: Species) -> Bool {
@@ -84,27 +82,16 @@ proof fn turned_sides(
     far_sides.has(group) == is_far_side(group, near, species, outgroup)
   }
 
-  prove form_a_tree(sides, species)
   prove every i, a in far_sides {
     every j, b in far_sides { a.fits_with(b) }
   } by {
     prove sides[i].fits_with(sides[j])
-    cases sides[i].has(outgroup)
   }
 
-  prove is_ingroup(far_sides[near.size], species, outgroup)
   prove every group: Group {
     if is_ingroup(group, species, outgroup) { group == far_sides[near.size] }
   } by {
     groups.only_members_matter(group, far_sides[near.size])
-  }
-
-  prove every group: Group {
-    every at, other in near {
-      if not group.has(outgroup) and group.is_rest_of(species, other) { group == far_sides[at] }
-    }
-  } by {
-    prove other.has(outgroup) and sides[at] == other
   }
 }
 
@@ -135,8 +122,6 @@ proof fn read_as_written(
     prove every group: Group {
       is_far_side(group, enclosed, species, outsider)
         == (not group.has(outsider) and is_a_side(group, written, names, species, outsider))
-    } by {
-      prove every other in enclosed { enclosed.has(other) and is_written(other, written, names) }
     }
   }
 }

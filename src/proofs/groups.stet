@@ -97,7 +97,6 @@ pub proof fn count_shows_several(group: Group) {
     end_bits(group.words[last])
     prove group.has(first * 64 + lowest) and group.has(last * 64 + highest)
     prove ones(group.words[..first]) == 0
-    prove if first == last { group.count() == group.words[last].count_ones() }
   } else {
     prove group.words.is_empty()
   }
@@ -108,7 +107,6 @@ pub proof fn count_shows_some(group: Group) {
 
   if group.words.size > 0 {
     last = group.words.size - 1
-    end_bits(group.words[last])
     prove group.has(last * 64 + group.words[last].trailing_zeros())
     prove ones(group.words[last..]) > 0 and ones(group.words[..last]) >= 0
   }
@@ -131,7 +129,6 @@ proof fn two_members_count(group: Group, a: Species, b: Species) {
     two_bits_count(group.words[at], a % 64, b % 64)
   } else {
     prove group.words[a / 64].count_ones() > 0 and group.words[at].count_ones() > 0
-    prove ones(group.words[..at]) > 0
   }
 }
 

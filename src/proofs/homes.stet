@@ -72,10 +72,6 @@ proof fn is_the_only_home(
   }
 
   if relatives.holds(members) { groups.only_members_matter(relatives, members) }
-  prove is_home(found, specimen, tree, aside, ladder)
-  prove every place: Place {
-    if is_home(place, specimen, tree, aside, ladder) { place.node == found.node }
-  }
 }
 
 // There's one place for each tree, which is the specimen's only home in it.
@@ -126,11 +122,6 @@ proof fn tallies_are_homes(
   require are_places_of(places, specimen, trees, aside, ladder)
   require is_tally(homes, places)
   claim are_homes_of(homes, specimen, trees, aside, ladder)
-
-  prove every home in homes {
-    places.count(place => place == home.place)
-      == trees.count(tree => is_home(home.place, specimen, tree, aside, ladder))
-  }
 }
 
 proof fn boxes_match_lists(wanderers: [Wanderer], lists: [List<Species>], species: Species) {

@@ -39,7 +39,6 @@ proof fn leaves_are_single(leaves: [Node], members: [Species], species: Group) {
   claim if leaves.size > 1 { species.has_several() }
 
   prove every at, leaf in leaves { leaf.members.has(members[at]) and species.has(members[at]) }
-  prove if leaves.size > 1 { species.has(members[0]) and species.has(members[1]) }
 }
 
 proof fn star_is_a_hierarchy(leaves: [Node], nodes: [Node], species: Group) {
@@ -56,10 +55,7 @@ proof fn star_is_a_hierarchy(leaves: [Node], nodes: [Node], species: Group) {
   claim are_a_hierarchy(nodes, species)
   claim every node in nodes { node.members == species or not node.members.has_several() }
 
-  prove leaves.size > 0
-
   if leaves.size == 1 { groups.only_members_matter(leaves[0].members, species) }
-  prove has_each_leaf(nodes, species)
 }
 
 proof fn majorities_fit(forks: [Node], trees: Forest) {
@@ -74,6 +70,7 @@ proof fn majorities_fit(forks: [Node], trees: Forest) {
       a.members.fits_with(b.members) and is_proper(a.members, trees.species)
     }
   } by {
+    // Two majorities share a tree, and any two groups of one tree fit together.
     counts_overlap(
       trees.trees,
       tree => tree.groups.has(a.members),
@@ -91,16 +88,6 @@ proof fn forks_keep_a_hierarchy(star: [Node], forks: [Node], species: Group) {
   }
 
   claim are_a_hierarchy(star + forks, species)
-
-  prove every node in star {
-    every fork in forks {
-      node.members != fork.members
-        and node.members.fits_with(fork.members)
-        and fork.members.fits_with(node.members)
-    }
-  }
-
-  prove has_each_leaf(star + forks, species)
 }
 
 proof fn sorted_nodes_can_be_joined(unsorted: [Node], nodes: [Node], species: Group) {
@@ -114,9 +101,7 @@ proof fn sorted_nodes_can_be_joined(unsorted: [Node], nodes: [Node], species: Gr
   claim can_be_joined(nodes)
   claim nodes[nodes.size - 1].members == species
 
-  permutation_distinct(nodes, unsorted, node => node.members)
   prove every node in nodes { unsorted.has(node) }
-  prove every node in unsorted { nodes.has(node) }
   prove are_a_hierarchy(nodes, species)
   prove every later in 0..nodes.size {
     every earlier in 0..later { not nodes[earlier].members.holds(nodes[later].members) }
@@ -125,8 +110,6 @@ proof fn sorted_nodes_can_be_joined(unsorted: [Node], nodes: [Node], species: Gr
       groups.parts_are_smaller(nodes[earlier].members, nodes[later].members)
     }
   }
-
-  prove nodes[nodes.size - 1].members == species
 }
 
 // The node is `top` itself, or is somewhere below it.
@@ -142,16 +125,12 @@ proof fn some_branch_leads_to(ladder: Ladder, top: Int, node: Int) {
   claim any child in ladder.children[top] { ladder.is_above(child, node) }
   decreases ladder.nodes.size - node
 
-  prove node < top
-
   members = ladder.nodes[node].members
   if ladder.nodes[node + 1..top].find_where(larger => larger.members.holds(members)) is some(gap) {
     between = node + 1 + gap
     prove ladder.nodes[between].members.overlaps(ladder.nodes[top].members)
-    prove ladder.is_above(top, between)
     some_branch_leads_to(ladder, top, between)
   } else {
-    prove every between in node + 1..top { not ladder.is_above(between, node) }
     prove ladder.children[top].has(node)
   }
 }
@@ -165,7 +144,6 @@ proof fn siblings_are_apart(ladder: Ladder, fork: NodeId, at: Size) {
     child = ladder.children[fork][at]
     prove is_parent(ladder.nodes, fork, child) and is_parent(ladder.nodes, fork, sibling)
     prove other == at or child != sibling
-    cases child < sibling
   }
 }
 
@@ -179,9 +157,6 @@ proof fn one_branch_leads_to(ladder: Ladder, top: NodeId, node: NodeId) {
   if children.find_where(child => ladder.is_above(child, node)) is some(at) {
     siblings_are_apart(ladder, top, at)
     prove ladder.nodes[node].members.has_some()
-    prove every other, sibling in children { other == at or not ladder.is_above(sibling, node) }
-    count_differs_at(children, at, child => ladder.is_above(child, node), _ => false)
-    prove ladder.is_above(top, node) and top != node
   } else if ladder.is_above(top, node) and top != node {
     some_branch_leads_to(ladder, top, node)
   }
@@ -193,8 +168,6 @@ proof fn one_branch_has(ladder: Ladder, fork: NodeId, species: Species) {
   claim any child in ladder.children[fork] {
     child < fork and ladder.nodes[child].members.has(species)
   }
-
-  prove ladder.nodes[ladder.root()].members.has(species)
 
   if ladder.nodes.find_where(node => node.members.has(species) and not node.members.has_several())
       is some(tip) {
