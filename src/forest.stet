@@ -32,7 +32,7 @@ pub spec fn Tree.is_over(self, species: Group) -> Bool {
 }
 
 // One of the tree's groups becomes this one when the species that are `removed` are cut out.
-pub spec fn Tree.leaves_behind(self, group: Group, removed: Group) -> Bool {
+pub spec fn Tree.has_once_cut(self, group: Group, removed: Group) -> Bool {
   any whole: Group { @groups.has(whole) and group.is_rest_of(whole, removed) }
 }
 
@@ -268,7 +268,7 @@ pub fn Forest.without(self, removed: Group) -> Forest {
   claim every at, tree in @trees {
     every group: Group {
       result.trees[at].groups.has(group)
-        == (tree.leaves_behind(group, removed) and is_proper(group, result.species))
+        == (tree.has_once_cut(group, removed) and is_proper(group, result.species))
     }
   }
 
@@ -286,11 +286,11 @@ fn Tree.without(self, removed: Group, left: Group) -> Tree {
   }
 
   claim every group: Group {
-    result.groups.has(group) == (@leaves_behind(group, removed) and is_proper(group, left))
+    result.groups.has(group) == (@has_once_cut(group, removed) and is_proper(group, left))
   }
 
   rests = @groups.map(group => group.without(removed))
-  prove every rest in rests { @leaves_behind(rest, removed) }
+  prove every rest in rests { @has_once_cut(rest, removed) }
   prove every whole in @groups {
     any rest in rests { rest.is_rest_of(whole, removed) }
   }

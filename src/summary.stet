@@ -16,7 +16,7 @@ pub data Summary {
 
 // How many of the trees have the group, once the specimens that are `aside` are cut out of them.
 spec fn support_without(trees: Forest, aside: Group, group: Group) -> Int {
-  trees.trees.count(tree => tree.leaves_behind(group, aside))
+  trees.trees.count(tree => tree.has_once_cut(group, aside))
 }
 
 // The specimens that are `aside` are shown separately.
