@@ -27,15 +27,22 @@ On four cores, 500 trees of 200 species took a tenth of a second, and 1,000 nois
 
 ## What's proved
 
-These start from each tree's set of groups:
-- The consensus has just the groups that are in more than half the trees and meet the threshold, each with its exact count. A group that every tree has is never left out.
-- Any two groups in the consensus stand together in at least one of the trees.
-- Groups with the same species count as the same group, and the order of the trees changes no group's count.
-- The counts of a specimen's homes add up to the number of trees.
+The proofs start from the names and pairs of parentheses that were read from each tree, and end at the tree and homes that are handed over to be printed or drawn. They hold for any number of species and trees, and any choice of specimens to show apart. They're about the runs that give a result: that valid trees are accepted, and that the program doesn't crash, are only tested.
+
+- **The trees.** Every tree that was read is counted, and has each species once. Its groups are just those that its parentheses enclose. With an outgroup, they're just the sides of its branches that face away from the outgroup.
+- **The groups.** The consensus has just the groups that are in more than half the trees and meet the threshold, once the specimens shown apart are cut out. Each has its exact count. A group that every tree has is never left out.
+- **The forks.** The consensus has no forks but its root and those groups, and none twice. Each has two or more branches, and each of its species goes to exactly one of them. Any two of the groups stand together in at least one of the trees, with the specimens cut out.
+- **The species.** Each is at exactly one tip or in exactly one specimen's box, and never both. The list that the text is printed from has each tip and fork once.
+- **The homes.** Each tree gives a specimen exactly one home, at the smallest tip or fork that holds its closest relatives in that tree. It's "beside" them only if they're a branch both there and in the consensus. Each home's count is exact and above zero, and the counts add up to the number of trees.
+- **Order.** Groups with the same species count as the same group, and the order of the trees changes no group's count.
+- **The search** is given the threshold that you asked for, and doesn't run with `--no-search`. It takes out fewer than half of the species that it's given, though the helper that counts a set's species for this limit is only tested to be exact.
 
 ## What's only tested
 
-- Against a plain model, on generated trees: finding the groups of a Newick tree, cutting specimens out, and which home each tree gives a specimen.
-- The search, against the same model: putting back any one specimen that it found lowers the total of the groups' counts, and taking out one more doesn't raise it, while those that are out remain a minority. It doesn't try every combination, so a better one may exist.
-- On generated trees: that the groups are joined into a tree with each species once, that no branches cross, and that reordering branches or trees leaves the output the same to the byte.
-- By examples: NEXUS, rooting, the ladder's order, the error messages, and the text and SVG themselves.
+- **Reading the file:** Newick and NEXUS, by examples and with damaged input, and Newick on generated trees too. All that's proved of it is that the pairs of parentheses never cross.
+- **Which specimens are shown apart.** Against a plain model, at thresholds from 50 to 100: the named ones are, putting back any one that the search found lowers the total of the groups' counts, and taking out one more doesn't raise it, while those that are out remain a minority. The search doesn't try every combination, so a better one may exist.
+- **The text and the picture.** The command is run on generated trees, with and without named specimens and an outgroup, and on a few with up to 131 species or 70 trees. Its text and its SVG are read back and compared with the model's ladder, counts, boxes and homes. The SVG is read by position, so a name, count, badge or dashed line on the wrong branch is caught. No test renders it, and the width of its text is an estimate.
+- **On generated trees:** that no branches cross, that no badges or boxes overlap, that no name is cut off, and that reordering branches or trees leaves the output the same to the byte.
+- **By examples:** the wording, the error messages and exit codes, and that a file is saved whole or not at all. A script runs the built program on 1,000 trees of 305 species.
+
+Checked on every run: at least one species stays in the tree.
