@@ -43,13 +43,21 @@ table Misuse      | message: Str {
 
 fn run(options: Options) {
   // What's shown comes from all the trees that were read, at the threshold that was asked for.
-  claim before Forest.of(written, _) {
-    any read_trees(_) returned read { written == read }
+  claim before Forest.of(written, outgroup) {
+    outgroup == options.outgroup and any read_trees(_) returned read { written == read }
   }
 
   claim before Summary.of(counted, threshold, _) {
     threshold == options.threshold
       and any Forest.of(_, _) returned read { identical(counted, read) }
+  }
+
+  claim before report.write(shown) {
+    any Summary.of(_, _, _) returned made { identical(shown, made) }
+  }
+
+  claim before picture.draw(shown) {
+    any Summary.of(_, _, _) returned made { identical(shown, made) }
   }
 
   claim before unstable.find(_, threshold) {
