@@ -27,3 +27,7 @@ expect_text err 'no such file or folder'
 
 expect_exit 0 "$PROGRAM" --help
 expect_text out usage
+
+cp in trees
+expect_exit 2 "$PROGRAM" -o trees < trees
+cmp in trees
