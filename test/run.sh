@@ -28,6 +28,36 @@ expect_text err 'no such file or folder'
 expect_exit 0 "$PROGRAM" --help
 expect_text out usage
 
+# However the trees are given and whatever --out calls them, they're kept. Other files are replaced.
+as_operand() { "$PROGRAM" "$1" -o "$2"; }
+redirected() { "$PROGRAM" -o "$2" < "$1"; }
+as_device() { "$PROGRAM" /dev/stdin -o "$2" < "$1"; }
+
+"$PROGRAM" in > report
 cp in trees
-expect_exit 2 "$PROGRAM" -o trees < trees
-cmp in trees
+ln -s trees soft_link
+ln trees hard_link
+names='trees ./trees soft_link hard_link'
+for way in as_operand redirected as_device; do
+  for input in $names; do
+    for output in $names; do
+      expect_exit 2 $way $input $output
+      expect_text err 'would overwrite the trees'
+      cmp in trees
+    done
+
+    cp in copy
+    rm -f new
+    for output in copy new; do
+      expect_exit 0 $way $input $output
+      cmp report $output
+    done
+
+    expect_exit 0 $way $input /dev/stdout
+    cmp report out
+  done
+done
+
+"$PROGRAM" < in | cmp - report
+cat in | "$PROGRAM" -o piped
+cmp report piped
