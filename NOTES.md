@@ -23,4 +23,4 @@
 - A NEXUS block with no `END;` is refused, since the file may have been cut short.
 - Names are compared exactly, except that an underscore outside quotes is a space. A name can't be blank or hold a control character.
 - A threshold may have four decimal places, and is never rounded: 2 trees of 3 meet 66.6666 but not 66.6667. One below 50 acts as 50, with a warning.
-- `--out` is refused if it's the file that the trees are read from.
+- `--out` is refused if it's the file that the trees are read from, whether that's named or given by `< FILE`. It can't be told for a pipe, or for standard input that's partly read or open for writing too.

@@ -64,18 +64,12 @@ fn run(options: Options) {
     threshold == options.threshold and not options.no_search
   }
 
-  if options.file is some(file)
-      and options.out is some(out)
-      and io.is_same_file(file.path(), out.path()) {
-    fail Misuse.output_is_input
-  }
-
   // Someone who writes 0.95 probably means 95.
   if options.threshold < 50 {
     Log.line("fossil-tree: a threshold below 50 percent has no effect")
   }
 
-  trees = Forest.of(read_trees(options.file), options.outgroup)
+  trees = Forest.of(read_trees(open_input(options)), options.outgroup)
   named = Group.of(options.specimens.map(name => trees.find(name)))
   if named.has_all(trees.species) { fail Misuse.nothing_left }
 
@@ -90,10 +84,28 @@ fn run(options: Options) {
   io.save_or_print(options.out?.path(), add => add(output))
 }
 
+// Refuses an input that --out would replace.
+fn open_input(options: Options) -> io.Reader {
+  if options.file is some(file) {
+    if io.stat(file.path()) is some(stat) { refuse_to_overwrite(stat, options.out) }
+    return io.reader(file.path())
+  }
+
+  redirected = io.open_stdin() else return io.stdin()
+  refuse_to_overwrite(redirected.stat(), options.out)
+  redirected.into_reader()
+}
+
+fn refuse_to_overwrite(input: io.Stat, out: cli.File?) {
+  if out is some(file) and io.stat(file.path()) is some(stat) and stat.is_same_file(input) {
+    fail Misuse.output_is_input
+  }
+}
+
 type NotUtf8 {}
 
-fn read_trees(file: cli.File?) -> List<newick.WrittenTree> {
-  contents = io.reader_or_stdin(file?.path()).read_all().into_text() else fail NotUtf8 {}
+fn read_trees(take input: io.Reader) -> List<newick.WrittenTree> {
+  contents = input.read_all().into_text() else fail NotUtf8 {}
   text = contents.trim_prefix("\u{feff}")  // Some editors begin a file with this byte-order mark.
   if nexus.is_nexus(text) { nexus.read_trees(text) } else { newick.read_trees(text) }
 }
