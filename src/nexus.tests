@@ -53,3 +53,24 @@ test "a translation has to be well formed" {
   expect problem("begin trees; translate 1 A, 1 B;") == "this is translated twice"
   expect problem("begin trees; translate 1 T rex, 2 B;") == "expected , or ;"
 }
+
+test "a tree is counted however its command is spaced" {
+  command = each("tree* a", "tree*a", "tree")
+  expect read_trees("#NEXUS begin trees; {command}=(A,B); tree b = (A,B); end;").size == 2
+}
+
+test "a slip doesn't make a tree part of something that's skipped" {
+  start = each("title best tree a", "tre a", "\u{a0}tree a", "tree Owen's")
+  expect read_trees(
+    "#NEXUS begin trees; {start} = (A,B); tree {start.cut_last(' ').1 else ""} = (A,B); end;"
+  ) fails scan.ParseError { .. }
+}
+
+test "trees after the last block aren't skipped" {
+  expect problem("begin trees; tree a = (A,B); end; (A,B);") == "expected BEGIN"
+}
+
+test "a file that was cut short is refused even if another follows it" {
+  expect problem("begin trees; tree a = (A,B); {each("#NEXUS", "")} begin trees; end;")
+    == "expected END; to close the block"
+}
