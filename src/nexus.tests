@@ -60,9 +60,14 @@ test "a tree is counted however its command is spaced" {
 }
 
 test "a slip doesn't make a tree part of something that's skipped" {
-  start = each("title best tree a", "tre a", "\u{a0}tree a", "tree Owen's")
+  (first, second) = each(
+    ("title best tree a", "tree a"),
+    ("tre a", "tree a"),
+    ("\u{a0}tree a", "tree a"),
+    ("tree Owen's", "tree Owen's"),
+  )
   expect read_trees(
-    "#NEXUS begin trees; {start} = (A,B); tree {start.cut_last(' ').1 else ""} = (A,B); end;"
+    "#NEXUS begin trees; {first} = (A,B); {second} = (A,B); end;"
   ) fails scan.ParseError { .. }
 }
 
@@ -73,4 +78,66 @@ test "trees after the last block aren't skipped" {
 test "a file that was cut short is refused even if another follows it" {
   expect problem("begin trees; tree a = (A,B); {each("#NEXUS", "")} begin trees; end;")
     == "expected END; to close the block"
+}
+
+// One run's file, with the parts that PAUP*, MrBayes, Mesquite and FigTree write.
+const opening = """
+  #NEXUS
+  [Saved after a search; it's the best [so far]]
+  BEGIN TAXA;
+    TITLE Taxa; DIMENSIONS NTAX=3; TAXLABELS T._rex 'New find' Mei;
+  END;
+  BEGIN CHARACTERS;
+    CHARLABELS 'ridge = low (see tree 2); high'; MATRIX Mei 0(01)?;
+  END;
+  BEGIN TREES;
+    Title 'Search (TBR; limit=100)'; ID 01a7; LINK Taxa = Taxa;
+    TRANSLATE 1 Mei, 2 'New find', 3 T._rex;
+
+  """
+const tree_line = "tree * PAUP_1 [p = 0.5] = [&R] (3,(1:0.1,2)95);\n"
+const closing = "END;\nbegin figtree; set trees.order=false; set tips.color=#ffffff; end;\n"
+const whole_run = opening + tree_line + tree_line + closing
+
+test "a whole run's file is read" {
+  expect read_trees(whole_run) == newick.read_trees("(T._rex,(Mei,New_find));".repeat(2))
+}
+
+// Lists every text that one character's loss, addition or replacement can make.
+fn slips_in(text: Str) -> List<Text> {
+  var slips = List<Text>()
+  for at in 0..text.size {
+    for stray in ["", " ", "x", ";", "'", "=", "*", "(", "[", "]", "\u{a0}"] {
+      slips.push("{text[..at]}{stray}{text[at..]}")
+      slips.push("{text[..at]}{stray}{text[at + 1..]}")
+    }
+  }
+
+  slips
+}
+
+fn loses_trees(text: Str, count: Int) -> Bool {
+  trees = read_trees(text) catch _ { return false }
+  trees.size != count
+}
+
+test "after any slip, every tree is counted or the file is refused" {
+  expect slips_in(whole_run).first_where(run => loses_trees(run, 2)) == none
+}
+
+// A stray quote is never closed unless it's repeated.
+test "a slip that's repeated in each tree, block or file loses no tree" {
+  lines = slips_in(tree_line).map(line => opening + line + line + closing)
+  expect lines.first_where(text => loses_trees(text, 2)) == none
+
+  header = each("", "#NEXUS")
+  files = slips_in(whole_run.trim_prefix("#NEXUS")).map(blocks => "#NEXUS{blocks}{header}{blocks}")
+  expect files.first_where(text => loses_trees(text, 4)) == none
+}
+
+test "wherever a file was cut short, joining another to it doesn't hide that" {
+  cut = whole_run[..each(0..whole_run.size)]
+  _ = read_trees(cut) catch _ {
+    expect read_trees(cut + whole_run) fails scan.ParseError { .. }
+  }
 }
