@@ -106,7 +106,9 @@ type NotUtf8 {}
 
 fn read_trees(take input: io.Reader) -> List<newick.WrittenTree> {
   contents = input.read_all().into_text() else fail NotUtf8 {}
-  text = contents.trim_prefix("\u{feff}")  // Some editors begin a file with this byte-order mark.
+
+  // Some editors begin a file with this byte-order mark, and several files may have been joined.
+  text = contents.replace("\u{feff}", "")
   if nexus.is_nexus(text) { nexus.read_trees(text) } else { newick.read_trees(text) }
 }
 

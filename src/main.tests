@@ -41,6 +41,14 @@ test "the report shows the ladder with its counts" with scenarios {
   })
 }
 
+test "files that each begin with a byte-order mark may be joined" with scenarios {
+  file = each("(A,B);", "#NEXUS begin data; end; begin trees; tree t = (A,B); end;")
+  with_tool(() => {
+    expect run_command("", input: "\u{feff}{file}\n".repeat(2)).stdout
+      .starts_with("Consensus of 2 trees of 2 species")
+  })
+}
+
 test "a named specimen is shown separately, with its homes" with scenarios {
   expected = """
     └─ [3]

@@ -19,6 +19,7 @@ pub spec fn are_nested(spans: [Span]) -> Bool {
   }
 }
 
+pub const runaway_quote = "this quote runs on over a tree"
 const word_ends = ascii_set("()[]',:; \t\r\n")
 
 // Reads every tree in the text. Fails with a `scan.ParseError`.
@@ -49,7 +50,7 @@ pub fn read_tree(edit input: Scanner) -> WrittenTree {
     while open.last() is some(from) and eat(edit input, ")") {
       spans.push(Span { from, to: leaves.size })
       _ = open.pop()
-      _ = read_label(edit input)  // A group's own label is a name or an earlier support value.
+      skip_group_label(edit input)
       skip_length(edit input)
     }
 
@@ -98,6 +99,16 @@ pub fn read_label(edit input: Scanner) -> Text {
   }
 
   pieces.join("'")
+}
+
+// A group's own label is a name or an earlier support value. One that goes on past a semicolon and
+// a line's end began with a stray apostrophe.
+fn skip_group_label(edit input: Scanner) {
+  start = input.offset()
+  label = read_label(edit input)
+  if label.has(';') and (label.has('\n') or label.has('\r')) {
+    fail input.error_at(start, runaway_quote)
+  }
 }
 
 fn skip_length(edit input: Scanner) {

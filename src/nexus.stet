@@ -2,7 +2,9 @@
 import scan { Scanner }
 import ./newick { WrittenTree, eat, next_byte, read_label, read_name }
 
+const keyword_letters = ascii_set_where(c => c.is_letter() or c.is_digit() or c is '_' | '#')
 const tree_name_ends = ascii_set("=;['")
+const unclosed_block = "expected END; to close the block"
 
 pub fn is_nexus(text: Str) -> Bool {
   text.trim_start().first_bytes(6).equals_no_case_ascii("#NEXUS")
@@ -13,8 +15,9 @@ pub fn read_trees(text: Str) -> List<WrittenTree> {
   var input = scan.new(text), trees = List<WrittenTree>(), block = ""
   var taxa = Map<Text, Text>(), translation = Map<Text, Text>()
   while next_byte(edit input) is not none {
-    match (block[..], read_label(edit input).lower_ascii()[..]) {
-      (_, "#nexus") => {}
+    start = input.offset()
+    match (block[..], input.eat_while(keyword_letters).lower_ascii()[..]) {
+      ("", "#nexus") => continue
       ("taxa", "taxlabels") => taxa = read_taxa(edit input)
       ("trees", "translate") => translation = read_translation(edit input)
       ("trees", "tree") => trees.push(read_tree(edit input, translation, taxa))
@@ -23,7 +26,7 @@ pub fn read_trees(text: Str) -> List<WrittenTree> {
         tree.is_unrooted = true
         trees.push(tree)
       }
-      (_, "begin") => {
+      ("", "begin") => {
         block = read_label(edit input).lower_ascii()
         translation.clear()
         if not eat(edit input, ";") { fail input.error("expected ;") }
@@ -33,9 +36,15 @@ pub fn read_trees(text: Str) -> List<WrittenTree> {
         if not eat(edit input, ";") { fail input.error("expected ;") }
       }
       (_, "tree" | "utree") => fail input.error("this tree is outside a TREES block")
-      ("trees", "") if input.peek_byte() != ';' =>
-        fail input.error("expected a command, such as TREE")
-      else => skip_command(edit input)
+      (_, "#nexus" | "begin") => fail input.error_at(start, unclosed_block)
+      (_, "") if input.peek_byte() == ';' => _ = input.next()
+      ("", _) => fail input.error_at(start, "expected BEGIN")
+      ("trees", "") => fail input.error("expected a command, such as TREE")
+      else => skip_command(edit input, block)
+    }
+
+    if input.text_since(start).upper_ascii().contains("#NEXUS") {
+      fail input.error_at(start, "this command runs on into the next file")
     }
   }
 
@@ -53,7 +62,7 @@ fn read_tree(
   while not eat(edit input, "=") {
     match input.peek_byte() {
       none | some(';') => fail input.error("expected = after the tree's name")
-      some('\'') => _ = read_label(edit input)
+      some('\'') => skip_quote(edit input, "trees")
       else => _ = input.eat_until_one_of(tree_name_ends)
     }
   }
@@ -91,12 +100,30 @@ fn read_translation(edit input: Scanner) -> Map<Text, Text> {
   names
 }
 
-fn skip_command(edit input: Scanner) {
+// Fails if a missing semicolon or a misspelt command would take trees or their names with it.
+fn skip_command(edit input: Scanner, block: Str) {
   while not eat(edit input, ";") {
     match input.peek_byte() {
       none => fail input.error("expected ;")
-      some('\'') => _ = read_label(edit input)
+      some('(' | ')' | ',') if block == "trees" =>
+        fail input.error("this isn't in a TREE or TRANSLATE command")
+      some('\'') => skip_quote(edit input, block)
       else => _ = input.next()
     }
   }
+}
+
+// Two stray apostrophes quote all that's between them, so this fails if that has trees in it.
+fn skip_quote(edit input: Scanner, block: Str) {
+  start = input.offset()
+  quoted = read_label(edit input)
+  if quoted.lower_ascii().words().list().join(" ").contains("begin trees")
+      or (block == "trees" and has_tree_command(quoted)) {
+    fail input.error_at(start, newick.runaway_quote)
+  }
+}
+
+// Looks for `= (…);`.
+fn has_tree_command(text: Str) -> Bool {
+  text.cut('=').1 is some(value) and value.cut('(').1 is some(tree) and tree.has(';')
 }
