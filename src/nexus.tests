@@ -141,3 +141,21 @@ test "wherever a file was cut short, joining another to it doesn't hide that" {
     expect read_trees(cut + whole_run) fails scan.ParseError { .. }
   }
 }
+
+test "a number means a taxon of the block that the trees are linked to" {
+  text = """
+    #NEXUS
+    begin taxa; title Skull_data; taxlabels A B C; end;
+    begin taxa; title Limbs; taxlabels C B A; end;
+    begin trees; link taxa = 'skull data'; tree t = ((1,2),3); end;
+    """
+  expect read_trees(text) == newick.read_trees("((A,B),C);")
+}
+
+test "a number doesn't mean a taxon of an earlier file" {
+  text = """
+    #NEXUS begin taxa; taxlabels A B C; end;
+    #NEXUS begin data; matrix C 0 B 0 A 1; end; begin trees; tree t = ((1,2),3); end;
+    """
+  expect read_trees(text) == newick.read_trees("((1,2),3);")
+}
