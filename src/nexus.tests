@@ -1,3 +1,6 @@
+import random
+import ./samples { Sample }
+
 fn problem(commands: Str) -> Text {
   _ = read_trees("#NEXUS {commands}") catch e { return e.message }
   "none"
@@ -158,4 +161,57 @@ test "a number doesn't mean a taxon of an earlier file" {
     #NEXUS begin data; matrix C 0 B 0 A 1; end; begin trees; tree t = ((1,2),3); end;
     """
   expect read_trees(text) == newick.read_trees("((1,2),3);")
+}
+
+// Writes a file with up to three TAXA blocks, each in its own order, and a block for each tree.
+// Returns it, and the same trees in Newick. Without any taxa, the numbers are the names.
+fn numbered_file(sample: Sample, edit rng: random.Rng) -> (Text, Text) {
+  var file = "#NEXUS\n", meaning = "", orders = List<List<Text>>()
+  var names = sample.models()[0].leaves()
+  for at in 0..rng.below(4) {
+    rng.shuffle(edit names)
+    orders.push(names)
+    file.add("begin taxa; title set_{at}; taxlabels {names.join(" ")}; end;\n")
+  }
+
+  for tree in sample.written().lines() {
+    var order = copy (orders.last() else names), is_named = not orders.is_empty()
+    file.add("begin trees; title set_0;")
+    if is_named and rng.below(2) == 0 {
+      at = rng.below(orders.size)
+      order = copy orders[at]
+      file.add("LINK characters = set_0 TAXA='Set {at}';")
+    }
+
+    if rng.below(3) == 0 {
+      rng.shuffle(edit order)
+      pairs = List.filled_by(order.size, at => "{at + 1} {order[at]}")
+      file.add("translate {pairs.join(",")};")
+      is_named = true
+    }
+
+    var numbered: Text = tree
+    for at, name in order { numbered = numbered.replace(name, "{at + 1}") }
+    file.add("tree t = {numbered} end;\n")
+    meaning.add(if is_named { tree } else { numbered })
+  }
+
+  (file, meaning)
+}
+
+test "each species gets its own name, however joined files and their blocks number them" (
+  sample: Sample,
+  seed: u32,
+) {
+  var rng = random.new(seed)
+  files = List.filled_by(3, _ => numbered_file(sample, edit rng))
+  expect read_trees(files.map(file => file.0).join(""))
+    == newick.read_trees(files.map(file => file.1).join(""))
+}
+
+test "a link that leaves several TAXA blocks to guess from is refused" {
+  taxa = "begin taxa; title one; taxlabels A B; end;"
+  trees = "begin trees; link taxa = other; tree t = (1,2); end;"
+  expect problem(trees) == "none" and problem("{taxa}{trees}") == "none"
+  expect problem("{taxa}{taxa.replace("one", "two")}{trees}") == "no TAXA block has this title"
 }
