@@ -22,6 +22,7 @@
 - A tree marked `[&U]`, or given by NEXUS's `UTREE`, is refused without `--outgroup`.
 - A NEXUS block with no `END;` is refused, since the file may have been cut short. So is a command with `#NEXUS` inside it. Whole files may be joined end to end.
 - NEXUS commands that aren't needed are skipped, unless that could lose a tree. So these are refused: a command outside any block, an unknown one in a TREES block that has a bare parenthesis or comma, and a quote that runs on over a tree.
+- In NEXUS, a number that isn't translated means a species of the TAXA block that `LINK` names, or else of the latest one in the same file. A `LINK` to an unknown title is refused if there are several TAXA blocks.
 - Names are compared exactly, except that an underscore outside quotes is a space. A name can't be blank or hold a control character.
 - A threshold may have four decimal places, and is never rounded: 2 trees of 3 meet 66.6666 but not 66.6667. One below 50 acts as 50, with a warning.
 - `--out` is refused if it's the file that the trees are read from, whether that's named or given by `< FILE`. It can't be told for a pipe, or for standard input that's partly read or open for writing too.

@@ -6,6 +6,9 @@ const keyword_letters = ascii_set_where(c => c.is_letter() or c.is_digit() or c 
 const tree_name_ends = ascii_set("=;['")
 const unclosed_block = "expected END; to close the block"
 
+// The title is in lower case, or "" if there is none.
+type TaxaBlock { title: Text = "", by_number: Map<Text, Text> = Map() }
+
 pub fn is_nexus(text: Str) -> Bool {
   text.trim_start().first_bytes(6).equals_no_case_ascii("#NEXUS")
 }
@@ -13,12 +16,23 @@ pub fn is_nexus(text: Str) -> Bool {
 // Fails with a `scan.ParseError`.
 pub fn read_trees(text: Str) -> List<WrittenTree> {
   var input = scan.new(text), trees = List<WrittenTree>(), block = ""
+  var taxa_blocks = List<TaxaBlock>()  // those of the current file, since several may be joined
   var taxa = Map<Text, Text>(), translation = Map<Text, Text>()
   while next_byte(edit input) is not none {
     start = input.offset()
     match (block[..], input.eat_while(keyword_letters).lower_ascii()[..]) {
-      ("", "#nexus") => continue
-      ("taxa", "taxlabels") => taxa = read_taxa(edit input)
+      ("", "#nexus") => {
+        taxa_blocks.clear()
+        continue
+      }
+      ("taxa", "title") => {
+        taxa_blocks[taxa_blocks.size - 1].title = read_name(edit input).lower_ascii()
+        skip_command(edit input, block)
+      }
+      ("taxa", "taxlabels") => taxa_blocks[taxa_blocks.size - 1].by_number = read_taxa(edit input)
+      ("trees", "link") => if read_link(edit input, taxa_blocks) is some(at) {
+        taxa = taxa_blocks[at].by_number
+      }
       ("trees", "translate") => translation = read_translation(edit input)
       ("trees", "tree") => trees.push(read_tree(edit input, translation, taxa))
       ("trees", "utree") => {
@@ -28,6 +42,8 @@ pub fn read_trees(text: Str) -> List<WrittenTree> {
       }
       ("", "begin") => {
         block = read_label(edit input).lower_ascii()
+        if block == "taxa" { taxa_blocks.push(TaxaBlock {}) }
+        taxa = taxa_blocks.last()?.by_number else Map()
         translation.clear()
         if not eat(edit input, ";") { fail input.error("expected ;") }
       }
@@ -85,6 +101,28 @@ fn read_taxa(edit input: Scanner) -> Map<Text, Text> {
   }
 
   by_number
+}
+
+// Reads `TAXA = title;` and any other links, and returns the position of the block that it names.
+// An unknown title is let pass if there's no choice, as when the trees were copied from another
+// file.
+fn read_link(edit input: Scanner, blocks: [TaxaBlock]) -> Size? {
+  var linked: Size? = none
+  while not eat(edit input, ";") {
+    kind = input.eat_while(keyword_letters).lower_ascii()
+    if not eat(edit input, "=") { fail input.error("expected =") }
+    start = input.offset()
+    title = read_name(edit input).lower_ascii()
+    _ = eat(edit input, ",")
+    if kind != "taxa" { continue }
+
+    linked = blocks.find_last_where(block => block.title == title)
+    if linked is none and blocks.size > 1 {
+      fail input.error_at(start, "no TAXA block has this title")
+    }
+  }
+
+  linked
 }
 
 fn read_translation(edit input: Scanner) -> Map<Text, Text> {
