@@ -40,3 +40,7 @@ test "a mistake is reported with its place" {
 test "a tree may be very deep" {
   expect read_trees("(".repeat(100_000) + "A" + ")".repeat(100_000) + ";")[0].spans.size == 100_000
 }
+
+test "a comment that only mentions the mark doesn't make a tree unrooted" {
+  expect not read_trees("[was [&U] before] [&R] (A,(B,C));")[0].is_unrooted
+}

@@ -215,3 +215,7 @@ test "a link that leaves several TAXA blocks to guess from is refused" {
   expect problem(trees) == "none" and problem("{taxa}{trees}") == "none"
   expect problem("{taxa}{taxa.replace("one", "two")}{trees}") == "no TAXA block has this title"
 }
+
+test "a tree is unrooted even if its mark comes before the equals sign" {
+  expect read_trees("#NEXUS begin trees; tree t [&U] = (A,B,(C,D)); end;")[0].is_unrooted
+}
