@@ -219,3 +219,17 @@ test "a link that leaves several TAXA blocks to guess from is refused" {
 test "a tree is unrooted even if its mark comes before the equals sign" {
   expect read_trees("#NEXUS begin trees; tree t [&U] = (A,B,(C,D)); end;")[0].is_unrooted
 }
+
+test "a tree is unrooted just if the mark is a comment of its own, anywhere before its branches" {
+  (comments, is_mark) = each(
+    ("[&U]", true),
+    ("[&W 0.5] [&u][note]", true),
+    ("[&R]", false),
+    ("[&Units=1]", false),
+    ("[was [&U] before]", false),
+  )
+  var parts: List<Text> = ["tree ", "*", each("t", "'t [&U]'"), "=", "(A,B,C);"]
+  parts.insert(each(0..parts.size), comments)
+  trees = read_trees("#NEXUS begin trees; {parts.join(each("", " "))} tree next = (A,B,C); end;")
+  expect trees.map(tree => tree.is_unrooted) == [is_mark, false]
+}
