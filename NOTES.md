@@ -19,7 +19,7 @@
 - Specimens that have the same home in every tree share one box. How they're related to each other isn't shown.
 - At a fork, the branch with fewer species goes on top. Ties go by their first names, in byte order.
 - Every tree counts once, even if it repeats another. Branch lengths, labels on groups and weights such as `[&W 0.5]` are ignored.
-- A tree marked `[&U]`, or given by NEXUS's `UTREE`, is refused without `--outgroup`.
+- A tree marked `[&U]` anywhere before its first parenthesis, or given by NEXUS's `UTREE`, is refused without `--outgroup`.
 - A NEXUS block with no `END;` is refused, since the file may have been cut short. So is a command with `#NEXUS` inside it. Whole files may be joined end to end.
 - NEXUS commands that aren't needed are skipped, unless that could lose a tree. So these are refused: a command outside any block, an unknown one in a TREES block that has a bare parenthesis or comma, and a quote that runs on over a tree.
 - In NEXUS, a number that isn't translated means a species of the TAXA block that `LINK` names, or else of the latest one in the same file. A `LINK` to an unknown title is refused if there are several TAXA blocks.

@@ -30,13 +30,11 @@ pub fn read_trees(text: Str) -> List<WrittenTree> {
 }
 
 // Looks ahead in a copy of the Scanner, since `read_tree` has to see the comments before a tree.
-fn has_more(take input: Scanner) -> Bool { next_byte(edit input) is not none }
+pub fn has_more(take input: Scanner) -> Bool { next_byte(edit input) is not none }
 
 // Reads one tree and its semicolon. It doesn't recurse, so a tree may be of any depth.
 pub fn read_tree(edit input: Scanner) -> WrittenTree {
-  start = input.offset()
-  _ = next_byte(edit input)
-  is_unrooted = input.text_since(start).upper_ascii().contains("[&U]")
+  is_unrooted = read_unrooted_mark(edit input)
 
   var leaves = List<Text>(), spans = List<Span>(), open = List<Size>()
   loop {
@@ -73,6 +71,18 @@ spec fn can_go_on(spans: [Span], open: [Size], leaf_count: Int) -> Bool {
     and every j in 0..open.size {
       every i in 0..j { open[i] <= open[j] }
     }
+}
+
+// Skips spaces and comments, and returns whether one of them is `[&U]`.
+pub fn read_unrooted_mark(edit input: Scanner) -> Bool {
+  var is_marked = false
+  while input.skip_to_token() == '[' {
+    start = input.offset()
+    skip_comment(edit input)
+    if input.text_since(start).equals_no_case_ascii("[&U]") { is_marked = true }
+  }
+
+  is_marked
 }
 
 pub fn read_name(edit input: Scanner) -> Text {

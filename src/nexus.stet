@@ -1,6 +1,6 @@
 // Reads the trees in a NEXUS file, such as PAUP* and MrBayes write, and skips everything else.
 import scan { Scanner }
-import ./newick { WrittenTree, eat, next_byte, read_label, read_name }
+import ./newick { WrittenTree, eat, read_label, read_name, read_unrooted_mark }
 
 const keyword_letters = ascii_set_where(c => c.is_letter() or c.is_digit() or c is '_' | '#')
 const tree_name_ends = ascii_set("=;['")
@@ -18,7 +18,8 @@ pub fn read_trees(text: Str) -> List<WrittenTree> {
   var input = scan.new(text), trees = List<WrittenTree>(), block = ""
   var taxa_blocks = List<TaxaBlock>()  // those of the current file, since several may be joined
   var taxa = Map<Text, Text>(), translation = Map<Text, Text>()
-  while next_byte(edit input) is not none {
+  while newick.has_more(input) {
+    is_unrooted = read_unrooted_mark(edit input)
     start = input.offset()
     match (block[..], input.eat_while(keyword_letters).lower_ascii()[..]) {
       ("", "#nexus") => {
@@ -34,12 +35,8 @@ pub fn read_trees(text: Str) -> List<WrittenTree> {
         taxa = taxa_blocks[at].by_number
       }
       ("trees", "translate") => translation = read_translation(edit input)
-      ("trees", "tree") => trees.push(read_tree(edit input, translation, taxa))
-      ("trees", "utree") => {
-        var tree = read_tree(edit input, translation, taxa)
-        tree.is_unrooted = true
-        trees.push(tree)
-      }
+      ("trees", "tree") => trees.push(read_tree(edit input, translation, taxa, is_unrooted))
+      ("trees", "utree") => trees.push(read_tree(edit input, translation, taxa, is_unrooted: true))
       ("", "begin") => {
         block = read_label(edit input).lower_ascii()
         if block == "taxa" { taxa_blocks.push(TaxaBlock {}) }
@@ -74,8 +71,11 @@ fn read_tree(
   edit input: Scanner,
   translation: Map<Text, Text>,
   taxa: Map<Text, Text>,
+  take is_unrooted: Bool,
 ) -> WrittenTree {
-  while not eat(edit input, "=") {
+  loop {
+    if read_unrooted_mark(edit input) { is_unrooted = true }
+    if input.eat("=") { break }
     match input.peek_byte() {
       none | some(';') => fail input.error("expected = after the tree's name")
       some('\'') => skip_quote(edit input, "trees")
@@ -84,6 +84,7 @@ fn read_tree(
   }
 
   var tree = newick.read_tree(edit input)
+  if is_unrooted { tree.is_unrooted = true }
   for edit leaf in tree.leaves {
     if (translation.get(leaf) else taxa.get(leaf)) is some(name) { leaf = name }
   }
