@@ -139,6 +139,15 @@ pub fn Forest.of(written: [WrittenTree], outgroup_name: Str? = none) -> Forest {
     }
   }
 
+  // No tree is counted from a root that means nothing, or from another than the one asked for.
+  claim if succeeds {
+    match outgroup_name {
+      none => every tree in written { not tree.is_unrooted }
+      some(name) =>
+        number_of(result.names, name) is some(outsider) and means(name, outsider, result.names)
+    }
+  }
+
   first = written.first() else fail Problem.no_trees
   names = Set.of(first.leaves).keys().sorted()
   numbers = number_names(names)
@@ -298,15 +307,28 @@ fn Tree.without(self, removed: Group, left: Group) -> Tree {
   Tree.of(rests, left)
 }
 
-pub fn Forest.find(self, name: Str) -> Species { find_name(@names, name) }
+// In a name that the user typed, an underscore may stand for a space as in a file.
+pub spec fn means(name: Str, species: Species, names: [Text]) -> Bool {
+  species < names.size
+    and if names.has(name) {
+      names[species] == name
+    } else {
+      names[species] == name.replace("_", " ")
+    }
+}
+
+pub fn Forest.find(self, name: Str) -> Species {
+  claim if succeeds { means(name, result, @names) }
+
+  find_name(@names, name)
+}
 
 fn find_name(names: [Text], name: Str) -> Species {
   number_of(names, name) else fail Problem.unknown_species(name)
 }
 
-// Finds a name that the user typed, in which an underscore may stand for a space as in a file.
 fn number_of(names: [Text], name: Str) -> Species? {
-  claim if result is some(species) { species < names.size }
+  claim if result is some(species) { means(name, species, names) }
   claim if names.has(name) { result is some(species) and names[species] == name }
 
   names.find(name) else names.find(name.replace("_", " "))

@@ -5,7 +5,7 @@ import scan
 import system
 import ./consensus { Threshold }
 import ./forest { Forest }
-import ./groups { Group }
+import ./groups { Group, Species }
 import ./newick
 import ./nexus
 import ./picture
@@ -50,6 +50,20 @@ fn run(options: Options) {
   claim before Summary.of(counted, threshold, _) {
     threshold == options.threshold
       and any Forest.of(_, _) returned read { identical(counted, read) }
+  }
+
+  // Each named specimen is shown apart, and without the search no other is.
+  claim before Summary.of(counted, _, apart) {
+    (every name in options.specimens {
+      any species: Species {
+        apart.has(species) and forest.means(name, species, counted.names)
+      }
+    })
+      and every species: Species {
+        if options.no_search and apart.has(species) {
+          any name in options.specimens { forest.means(name, species, counted.names) }
+        }
+      }
   }
 
   claim before report.write(shown) {
