@@ -97,3 +97,26 @@ test "putting one specimen back can make another harmless" {
   suspects = singles(group_of(trees, "CDF"))
   expect try_leaving_out(Census.of(trees, 50), Group.of([]), suspects, 3) == Group.of([])
 }
+
+test "putting back by halves is the same as one at a time" (
+  sample: Sample,
+  choice: u32,
+  first: u32,
+) {
+  trees = forest_of(sample.written())
+  aside = sample.some_species(choice)
+  batches = [sample.some_species(first)] + samples.split_letters(aside)
+  percent = each(50, 100)
+
+  var expected = aside
+  for batch in batches {
+    fewer = samples.split_letters(expected).filter(name => not batch.contains(name)).join("")
+    if clarity(sample.models(), fewer, percent) >= clarity(sample.models(), expected, percent) {
+      expected = fewer
+    }
+  }
+
+  census = Census.of(trees, Threshold.units(percent * 10_000))
+  left = put_back(census, group_of(trees, aside), batches.map(batch => group_of(trees, batch)))
+  expect letters(trees, left) == expected
+}
