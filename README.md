@@ -23,13 +23,14 @@ A group's number counts the trees that have it once the specimens shown apart ar
 
 It exits with 1 for a mistake in the trees or a name that they lack, and with 2 for a wrong option or a file that it can't read or save.
 
-On four cores, 500 trees of 200 species took a tenth of a second, and 1,000 noisy trees of 1,000 species took 14 to 22 seconds.
+On four cores, 500 trees of 200 species took a tenth of a second, and 1,000 noisy trees of 1,000 species took 14 to 22 seconds. The search costs the most when trees disagree, and its memory then grows with the square of their number: 20,000 noisy trees of 100 species took 3.4 GB. `--no-search` skips it.
 
 ## What's proved
 
 The proofs start from the names and pairs of parentheses that were read from each tree, and end at the tree and homes that are handed over to be printed or drawn. They hold for any number of species and trees, and any choice of specimens to show apart. They're about the runs that give a result: that valid trees are accepted, and that the program doesn't crash, are only tested.
 
-- **The trees.** Every tree that was read is counted, and has each species once. Its groups are just those that its parentheses enclose. With an outgroup, they're just the sides of its branches that face away from the outgroup.
+- **The trees.** Every tree that was read is counted, and has each species once. Its groups are just those that its parentheses enclose. With an outgroup, they're just the sides of its branches that face away from the outgroup. A tree that was read as unrooted is never counted without an outgroup.
+- **The names that you type.** The outgroup is the species that you named. Each specimen that you name is shown apart, and with `--no-search` no other is.
 - **The groups.** The consensus has just the groups that are in more than half the trees and meet the threshold, once the specimens shown apart are cut out. Each has its exact count. A group that every tree has is never left out.
 - **The forks.** The consensus has no forks but its root and those groups, and none twice. Each has two or more branches, and each of its species goes to exactly one of them. Any two of the groups stand together in at least one of the trees, with the specimens cut out.
 - **The species.** Each is at exactly one tip or in exactly one specimen's box, and never both. The list that the text is printed from has each tip and fork once.
@@ -39,10 +40,10 @@ The proofs start from the names and pairs of parentheses that were read from eac
 
 ## What's only tested
 
-- **Reading the file:** Newick and NEXUS, by examples and with damaged input, and Newick on generated trees too. All that's proved of it is that the pairs of parentheses never cross.
-- **Which specimens are shown apart.** Against a plain model, at thresholds from 50 to 100: the named ones are, putting back any one that the search found lowers the total of the groups' counts, and taking out one more doesn't raise it, while those that are out remain a minority. The search doesn't try every combination, so a better one may exist.
+- **Reading the file:** Newick and NEXUS, by examples, with damaged input and on generated trees. That includes finding the `[&U]` mark, and the names that NEXUS's numbers stand for. One NEXUS file is tried with a slip at every place, and is always refused or read with all its trees. All that's proved of it is that the pairs of parentheses never cross.
+- **Which specimens the search finds,** and that it finds any. Against a plain model, at thresholds from 50 to 100: putting back any one that it found lowers the total of the groups' counts, and taking out one more doesn't raise it, while those that are out remain a minority. The search doesn't try every combination, so a better one may exist.
 - **The text and the picture.** The command is run on generated trees, with and without named specimens and an outgroup, and on a few with up to 131 species or 70 trees. Its text and its SVG are read back and compared with the model's ladder, counts, boxes and homes. The SVG is read by position, so a name, count, badge or dashed line on the wrong branch is caught. No test renders it, and the width of its text is an estimate.
 - **On generated trees:** that no branches cross, that no badges or boxes overlap, that no name is cut off, and that reordering branches or trees leaves the output the same to the byte.
-- **By examples:** the wording, the error messages and exit codes, and that a file is saved whole or not at all. A script runs the built program on 1,000 trees of 305 species.
+- **By examples:** the wording, the error messages and exit codes, that `--out` spares the trees, and that a file is saved whole or not at all. A script runs the built program on 1,000 trees of 305 species.
 
 Checked on every run: at least one species stays in the tree.
