@@ -120,6 +120,8 @@ pub fn find_wanderers(trees: Forest, aside: Group, ladder: Ladder) -> List<Wande
   })
 
   spec entries = companions.entry_list()
+
+  // Each box has the specimens of one entry.
   prove every at, wanderer in wanderers {
     every specimen: Species {
       wanderer.members.has(specimen) == entries[at].value.has(specimen)

@@ -55,13 +55,11 @@ pub proof fn parts_are_smaller(whole: Group, part: Group) {
 
   words_decide_holding(whole, part)
   size = part.words.size
-  prove size <= whole.words.size by { prove size == 0 or whole.word(size - 1) != 0 }
   fewer_bits_up_to(whole.words, part.words, size)
   if size < whole.words.size {
     last = whole.words.size - 1
     prove ones(whole.words[last..]) > 0
     prove ones(whole.words[..size]) <= ones(whole.words[..last])
-    prove ones(whole.words[..size]) < ones(whole.words)
   }
 }
 
@@ -97,8 +95,6 @@ pub proof fn count_shows_several(group: Group) {
     end_bits(group.words[last])
     prove group.has(first * 64 + lowest) and group.has(last * 64 + highest)
     prove ones(group.words[..first]) == 0
-  } else {
-    prove group.words.is_empty()
   }
 }
 
