@@ -1,10 +1,7 @@
 # Notes
 
 ## Open questions
-- The spec doesn't say when a specimen counts as unstable. Here it does if leaving it out of every tree raises the total of the drawn groups' counts. So a higher threshold can make many more specimens unstable, and a fossil that mostly stays put remains in the tree unless it's named.
-- The spec doesn't say what to do if the trees have different species. Here they're refused, since a count "out of all the trees" would mislead.
 - Should a tree with no `[&U]` mark but three branches at its root count as unrooted, or one under `PROPERTIES rooted=no`? Here it keeps the root that it was written with. Asking for `--outgroup` would be safer, but would refuse rooted trees with a many-way fork at the root.
-- Which formats does the crew get? TNT's own is refused. Names aren't read from a NEXUS DATA block's matrix, so numbered species with no TAXA block or TRANSLATE in their file are shown as numbers.
 - Should `--out` refuse a name such as `tree.png` or `tree.ppm`? Here it gets the text report.
 
 ## Rules that must always hold

@@ -8,7 +8,7 @@
     tmp/fossil-tree examples/theropods.nex -t 90 -s New_quarry_specimen --no-search
     echo '(((A,X),B),(C,D)); ((A,B),((C,X),D));' | tmp/fossil-tree
 
-It reads Newick or NEXUS, from a file or standard input. Every tree has to have the same species. The example's trees are made up.
+It reads Newick or NEXUS, from a file or standard input. The example's trees are made up.
 
 | Option | Meaning |
 |-|-|
@@ -23,7 +23,14 @@ A group's number counts the trees that have it once the specimens shown apart ar
 
 It exits with 1 for a mistake in the trees or a name that they lack, and with 2 for a wrong option or a file that it can't read or save.
 
-On four cores, 500 trees of 200 species took a tenth of a second, and 1,000 noisy trees of 1,000 species took 14 to 22 seconds. The search costs the most when trees disagree, and its memory then grows with the square of their number: 20,000 noisy trees of 100 species took 3.4 GB. `--no-search` skips it.
+## Limits
+
+- A specimen is unstable if leaving it out of every tree raises the total of the drawn groups' counts. So a higher threshold can make many more specimens unstable, and a fossil that mostly stays put remains in the tree unless you name it.
+- With very few trees, the search can miss specimens that hide each other. Name your suspects with `--specimen`.
+- Trees with different species are refused, since a count "out of all the trees" would mislead.
+- TNT's own format isn't read. Save its trees as Newick or NEXUS.
+- Names aren't read from a NEXUS DATA matrix. Numbered species need a TAXA block or TRANSLATE in their file to be shown by name, and are otherwise shown as numbers.
+- The search is meant for hundreds of trees, or a few thousand. On four cores, 500 trees of 200 species took a tenth of a second, and 1,000 noisy trees of 1,000 species took 14 to 22 seconds. The search costs the most when trees disagree, and its memory then grows with the square of their number: 20,000 noisy trees of 100 species took 3.4 GB. `--no-search` skips it.
 
 ## What's proved
 
