@@ -15,6 +15,10 @@ fn refusal(exit_code: u8, message: Str) -> CommandResult {
   CommandResult { exit_code, stderr: "fossil-tree: {message}\n" }
 }
 
+fn needs_outgroup(tree: Int) -> CommandResult {
+  refusal(1, "tree {tree} is marked as unrooted, so name a species with --outgroup")
+}
+
 test "the report shows the ladder with its counts" with scenarios {
   expected = """
     Consensus of 3 trees of 5 species
@@ -101,6 +105,37 @@ test "an outgroup branches off first" with scenarios {
   with_tool(() => {
     expect run_command("in --outgroup E").stdout.contains("[root]\n├─ E\n└─ [3]\n   ├─ D\n")
     expect run_command("in --outgroup X") == refusal(1, "the trees have no species called \"X\"")
+  })
+}
+
+test "trees in an unrooted block need an outgroup, and then agree" with scenarios {
+  input = """
+    #NEXUS
+    begin trees; properties rooted=no;
+    tree a = (A,B,(C,(D,E)));
+    tree b = ((A,B),C,(D,E));
+    tree c = (((A,B),C),D,E);
+    end;
+
+    """
+  expected = """
+    Consensus of 3 trees of 5 species
+    A group's number is how many trees have it. It needs 2 to be drawn (more than half).
+
+    [root]
+    ├─ A
+    └─ [3]
+       ├─ B
+       └─ [3]
+          ├─ C
+          └─ [3]
+             ├─ D
+             └─ E
+
+    """
+  with_tool(() => {
+    expect run_command("", input: input) == needs_outgroup(1)
+    expect run_command("--outgroup A", input: input) == CommandResult { stdout: expected }
   })
 }
 
