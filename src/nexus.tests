@@ -233,3 +233,83 @@ test "a tree is unrooted just if the mark is a comment of its own, anywhere befo
   trees = read_trees("#NEXUS begin trees; {parts.join(each("", " "))} tree next = (A,B,C); end;")
   expect trees.map(tree => tree.is_unrooted) == [is_mark, false]
 }
+
+type Said = nothing | rooted | unrooted
+
+type Step =
+  | tree(has_r: Bool, has_u: Bool, is_utree: Bool)
+  | plain_tree
+  | properties(Said)
+  | new_block(is_new_file: Bool)
+
+fn pick(choices: [Str], edit rng: random.Rng) -> Text { choices[rng.below(choices.size)] }
+
+fn in_any_capitals(text: Str, edit rng: random.Rng) -> Text {
+  text.chars.map(c => pick(["{c}".lower_ascii(), "{c}".upper_ascii()], edit rng)).join("")
+}
+
+fn properties_command(said: Said, edit rng: random.Rng) -> Text {
+  gaps = ["", " ", "\r\n\t", "[rooted=yes;]", " [a [rooted=no]] ", "[&R]", "[&U]"]
+  others = [
+    "",
+    "partialtrees=no",
+    "reticulated = yes",
+    "flag",
+    "unrooted=no",
+    "rooted_by=yes",
+    "well-rooted=no",
+    "kind = rooted",
+    "note='was rooted=yes; once'",
+    `note="not rooted=no now"`,
+  ]
+  setting = match said {
+    :nothing => ""
+    :rooted => "rooted = {pick(["yes", "'yes'"], edit rng)}"
+    :unrooted => "rooted = {pick(["no", "'no'"], edit rng)}"
+  }
+
+  spaced = setting.words().map(word => word + pick(gaps, edit rng)).join("")
+  "properties {pick(gaps, edit rng)}{pick(others, edit rng)} {spaced} {pick(others, edit rng)};"
+}
+
+// Puts each mark at any place before the branches.
+fn tree_command(keyword: Str, marks: [Str], edit rng: random.Rng) -> Text {
+  var parts: List<Text> = ["{keyword} ", "t", "="]
+  for mark in marks { parts.insert(rng.below(parts.size + 1), mark) }
+  parts.join("") + "(1,2,3);"
+}
+
+test "each tree is rooted as its own marks say, or else as its block has said so far" (
+  steps: List<Step>,
+  seed: u32,
+) {
+  var rng = random.new(seed), file = "#NEXUS begin trees;", meaning = "", block_mark = ""
+  for step in steps {
+    match step {
+      :tree(has_r, has_u, is_utree) => {
+        marks = [if has_r { "[&R]" } else { "" }, if has_u { "[&U]" } else { "" }]
+        file.add(tree_command(if is_utree { "utree" } else { "tree" }, marks, edit rng))
+        meaning.add(if has_u or is_utree { "[&U]" } else if has_r { "[&R]" } else { block_mark })
+        meaning.add("(1,2,3);")
+      }
+      :plain_tree => {
+        file.add(tree_command("tree", [], edit rng))
+        meaning.add("{block_mark}(1,2,3);")
+      }
+      :properties(said) => {
+        file.add(properties_command(said, edit rng))
+        if said != :nothing {
+          block_mark = if said == :rooted { "[&R]" } else { "[&U]" }
+        }
+      }
+      :new_block(is_new_file) => {
+        file.add(if is_new_file { "end; #NEXUS " } else { "end;" })
+        file.add(pick(["", "begin other; properties rooted=no rooted=maybe; end;"], edit rng))
+        file.add("begin trees;")
+        block_mark = ""
+      }
+    }
+  }
+
+  expect read_trees(in_any_capitals("{file}end;", edit rng)) == newick.read_trees(meaning)
+}
