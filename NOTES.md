@@ -1,7 +1,7 @@
 # Notes
 
 ## Open questions
-- Should a tree with no `[&U]` mark but three branches at its root count as unrooted, or one under `PROPERTIES rooted=no`? Here it keeps the root that it was written with. Asking for `--outgroup` would be safer, but would refuse rooted trees with a many-way fork at the root.
+- Should a tree with no `[&U]` mark but three branches at its root count as unrooted? Here it keeps the root that it was written with. Asking for `--outgroup` would be safer, but would refuse rooted trees with a many-way fork at the root.
 - Should `--out` refuse a name such as `tree.png` or `tree.ppm`? Here it gets the text report.
 
 ## Rules that must always hold
@@ -12,6 +12,7 @@
 5. Every species appears exactly once: in the tree, or beside it as an unstable specimen.
 6. Every home shown for a specimen comes from the trees, and each tree is counted for exactly one home.
 7. A specimen that I didn't name is taken out of the tree only if putting it back would blur the result.
+8. A tree that its file says is unrooted is never counted without an outgroup.
 
 ## Other rules
 - Named specimens are cut out first. The search then takes out fewer than half of the species that remain.
@@ -19,7 +20,8 @@
 - Specimens that have the same home in every tree share one box. How they're related to each other isn't shown.
 - At a fork, the branch with fewer species goes on top. Ties go by their first names, in byte order.
 - Every tree counts once, even if it repeats another. Branch lengths, labels on groups and weights such as `[&W 0.5]` are ignored.
-- A tree marked `[&U]` anywhere before its first parenthesis, or given by NEXUS's `UTREE`, is refused without `--outgroup`.
+- `[&U]` or `[&R]` marks a tree if it's a comment of its own, in any capitals, anywhere before the tree's first parenthesis.
+- If a block sets `rooted` more than once, even in one command, a tree goes by the latest before it. `yes` or `no` may be in single quotes. `rooted` with no value is refused, and so is a value in double quotes that isn't closed before the next semicolon.
 - A NEXUS block with no `END;` is refused, since the file may have been cut short. So is a command with `#NEXUS` inside it. Whole files may be joined end to end.
 - NEXUS commands that aren't needed are skipped, unless that could lose a tree. So these are refused: a command outside any block, an unknown one in a TREES block that has a bare parenthesis or comma, and a quote that runs on over a tree.
 - In NEXUS, a number that isn't translated means a species of the TAXA block that `LINK` names, or else of the latest one in the same file. A `LINK` to an unknown title is refused if there are several TAXA blocks.

@@ -23,6 +23,13 @@ A group's number counts the trees that have it once the specimens shown apart ar
 
 It exits with 1 for a mistake in the trees or a name that they lack, and with 2 for a wrong option or a file that it can't read or save.
 
+## Roots
+
+A tree that its file says is unrooted is refused without `--outgroup`.
+
+- A tree's own mark comes first. `[&U]` or NEXUS's UTREE means unrooted, and `[&R]` means rooted. A tree with both kinds is unrooted.
+- A tree with no mark goes by `PROPERTIES rooted=no` or `rooted=yes`, which applies to the trees after it in that TREES block alone. Any other value for `rooted` is refused.
+
 ## Limits
 
 - A specimen is unstable if leaving it out of every tree raises the total of the drawn groups' counts. So a higher threshold can make many more specimens unstable, and a fossil that mostly stays put remains in the tree unless you name it.

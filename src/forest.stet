@@ -142,7 +142,7 @@ pub fn Forest.of(written: [WrittenTree], outgroup_name: Str? = none) -> Forest {
   // No tree is counted from a root that means nothing, or from another than the one asked for.
   claim if succeeds {
     match outgroup_name {
-      none => every tree in written { not tree.is_unrooted }
+      none => every tree in written { tree.rooting != :unrooted }
       some(name) =>
         number_of(result.names, name) is some(outsider) and means(name, outsider, result.names)
     }
@@ -159,7 +159,7 @@ pub fn Forest.of(written: [WrittenTree], outgroup_name: Str? = none) -> Forest {
   for index, tree in written {
     invariant trees.size == index
 
-    if tree.is_unrooted and outgroup is none { fail Problem.no_root(index + 1) }
+    if tree.rooting == :unrooted and outgroup is none { fail Problem.no_root(index + 1) }
     leaves = number_leaves(tree.leaves, numbers, index + 1)
     prove has_each_once(tree, names)
     var groups = enclosed_groups(leaves, tree.spans)

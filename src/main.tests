@@ -139,6 +139,43 @@ test "trees in an unrooted block need an outgroup, and then agree" with scenario
   })
 }
 
+test "a tree's mark outranks its block, which doesn't reach the next block" with scenarios {
+  rooted = """
+    #NEXUS
+    begin trees; PROPERTIES partialtrees=no ROOTED = No;
+    tree a = [&R] ((A,B),(C,D));
+    end;
+    begin trees;
+    tree b = (((A,B),C),D);
+    end;
+
+    """
+  expected = """
+    Consensus of 2 trees of 4 species
+    A group's number is how many trees have it. It needs 2 to be drawn (more than half).
+
+    [root]
+    ├─ C
+    ├─ D
+    └─ [2]
+       ├─ A
+       └─ B
+
+    """
+  unrooted = """
+    #NEXUS
+    begin trees; properties rooted=yes;
+    tree a = ((A,B),(C,D));
+    tree b = [&U] (A,B,(C,D));
+    end;
+
+    """
+  with_tool(() => {
+    expect run_command("--no-search", input: rooted) == CommandResult { stdout: expected }
+    expect run_command("", input: unrooted) == needs_outgroup(2)
+  })
+}
+
 test "a picture is printed or saved" with scenarios {
   with_tool(() => {
     image = run_command("in --svg").stdout
@@ -254,6 +291,8 @@ test "each mistake has a message and an exit code" with scenarios {
     expect run_command("", input: "(A,B,A);") == refusal(1, "tree 1 has \"A\" more than once")
     expect run_command("", input: "[&U] (A,B,C);")
       == refusal(1, "tree 1 is marked as unrooted, so name a species with --outgroup")
+    expect run_command("--outgroup A", input: "#NEXUS begin trees;\nproperties rooted=maybe;")
+      == refusal(1, "line 2, column 19: expected yes or no for ROOTED")
     expect run_command("x") == refusal(2, "\"x\": no such file or folder")
     expect run_command("in -o ./in") == refusal(2, "--out would overwrite the trees")
     expect run_command("in -t 100.5").exit_code == 2

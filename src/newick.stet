@@ -4,11 +4,22 @@ import scan { Scanner }
 // The leaves from `from` up to but not including `to`, which one pair of parentheses encloses.
 pub data Span { from: Size, to: Size }
 
+// What the file says of a tree's root. An unrooted tree's outermost parentheses mean nothing.
+pub type Rooting = unstated | rooted | unrooted
+
+// What two marks on the same tree say together.
+pub table combine_marks(first: Rooting, second: Rooting) -> Rooting {
+  :unrooted | _         => :unrooted
+  _         | :unrooted => :unrooted
+  :unstated | :unstated => :unstated
+  _         | _         => :rooted
+}
+
 // A tree as the file has it, with its leaves in the order that they were written.
 pub type WrittenTree {
   pub leaves: List<Text>,
   pub readonly spans: List<Span>,
-  pub is_unrooted: Bool = false,  // It's marked `[&U]`, so its outermost parentheses mean nothing.
+  pub rooting: Rooting = :unstated,
 }
   claim are_nested(@spans)
 
@@ -34,7 +45,7 @@ pub fn has_more(take input: Scanner) -> Bool { next_byte(edit input) is not none
 
 // Reads one tree and its semicolon. It doesn't recurse, so a tree may be of any depth.
 pub fn read_tree(edit input: Scanner) -> WrittenTree {
-  is_unrooted = read_unrooted_mark(edit input)
+  rooting = read_marks(edit input)
 
   var leaves = List<Text>(), spans = List<Span>(), open = List<Size>()
   loop {
@@ -57,7 +68,7 @@ pub fn read_tree(edit input: Scanner) -> WrittenTree {
   }
 
   if not eat(edit input, ";") { fail input.error("expected ; at the end of the tree") }
-  WrittenTree { leaves, spans, is_unrooted }
+  WrittenTree { leaves, spans, rooting }
 }
 
 // The spans are nested, and will still be when the parentheses that are `open` have been closed.
@@ -73,16 +84,18 @@ spec fn can_go_on(spans: [Span], open: [Size], leaf_count: Int) -> Bool {
     }
 }
 
-// Skips spaces and comments, and returns whether one of them is `[&U]`.
-pub fn read_unrooted_mark(edit input: Scanner) -> Bool {
-  var is_marked = false
+// Skips spaces and comments, and returns what any `[&U]` or `[&R]` among them says.
+pub fn read_marks(edit input: Scanner) -> Rooting {
+  var marked = Rooting.unstated
   while input.skip_to_token() == '[' {
     start = input.offset()
     skip_comment(edit input)
-    if input.text_since(start).equals_no_case_ascii("[&U]") { is_marked = true }
+    comment = input.text_since(start)
+    if comment.equals_no_case_ascii("[&U]") { marked = combine_marks(marked, :unrooted) }
+    if comment.equals_no_case_ascii("[&R]") { marked = combine_marks(marked, :rooted) }
   }
 
-  is_marked
+  marked
 }
 
 pub fn read_name(edit input: Scanner) -> Text {

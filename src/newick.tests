@@ -42,5 +42,10 @@ test "a tree may be very deep" {
 }
 
 test "a comment that only mentions the mark doesn't make a tree unrooted" {
-  expect not read_trees("[was [&U] before] [&R] (A,(B,C));")[0].is_unrooted
+  expect read_trees("[was [&U] before] [&R] (A,(B,C));")[0].rooting == :rooted
+}
+
+test "a tree with both marks is unrooted" {
+  expect read_trees("[&R][&U] A; [&u][&r] A; [&r] A; A;").map(tree => tree.rooting)
+    == [:unrooted, :unrooted, :rooted, :unstated]
 }

@@ -1,9 +1,10 @@
 // Reads the trees in a NEXUS file, such as PAUP* and MrBayes write, and skips everything else.
 import scan { Scanner }
-import ./newick { WrittenTree, eat, read_label, read_name, read_unrooted_mark }
+import ./newick { Rooting, WrittenTree, combine_marks, eat, read_label, read_marks, read_name }
 
 const keyword_letters = ascii_set_where(c => c.is_letter() or c.is_digit() or c is '_' | '#')
 const tree_name_ends = ascii_set("=;['")
+const double_quote_ends = ascii_set(`";`)  // If it ran past a semicolon, it could hide trees.
 const unclosed_block = "expected END; to close the block"
 
 // The title is in lower case, or "" if there is none.
@@ -17,9 +18,9 @@ pub fn is_nexus(text: Str) -> Bool {
 pub fn read_trees(text: Str) -> List<WrittenTree> {
   var input = scan.new(text), trees = List<WrittenTree>(), block = ""
   var taxa_blocks = List<TaxaBlock>()  // those of the current file, since several may be joined
-  var taxa = Map<Text, Text>(), translation = Map<Text, Text>()
+  var taxa = Map<Text, Text>(), translation = Map<Text, Text>(), block_rooting = Rooting.unstated
   while newick.has_more(input) {
-    is_unrooted = read_unrooted_mark(edit input)
+    marked = read_marks(edit input)
     start = input.offset()
     match (block[..], input.eat_while(keyword_letters).lower_ascii()[..]) {
       ("", "#nexus") => {
@@ -35,13 +36,17 @@ pub fn read_trees(text: Str) -> List<WrittenTree> {
         taxa = taxa_blocks[at].by_number
       }
       ("trees", "translate") => translation = read_translation(edit input)
-      ("trees", "tree") => trees.push(read_tree(edit input, translation, taxa, is_unrooted))
-      ("trees", "utree") => trees.push(read_tree(edit input, translation, taxa, is_unrooted: true))
+      ("trees", "properties") => read_properties(edit input, edit block_rooting)
+      ("trees", "tree") =>
+        trees.push(read_tree(edit input, translation, taxa, block_rooting, marked))
+      ("trees", "utree") =>
+        trees.push(read_tree(edit input, translation, taxa, block_rooting, marked: :unrooted))
       ("", "begin") => {
         block = read_label(edit input).lower_ascii()
         if block == "taxa" { taxa_blocks.push(TaxaBlock {}) }
         taxa = taxa_blocks.last()?.by_number else Map()
         translation.clear()
+        block_rooting = :unstated
         if not eat(edit input, ";") { fail input.error("expected ;") }
       }
       (_, "end" | "endblock") => {
@@ -66,15 +71,16 @@ pub fn read_trees(text: Str) -> List<WrittenTree> {
   trees
 }
 
-// Reads `name = tree;`, and gives the leaves their full names.
+// Reads `name = tree;`, and gives the leaves their full names. A tree's marks outrank its block.
 fn read_tree(
   edit input: Scanner,
   translation: Map<Text, Text>,
   taxa: Map<Text, Text>,
-  take is_unrooted: Bool,
+  block_rooting: Rooting,
+  take marked: Rooting,
 ) -> WrittenTree {
   loop {
-    if read_unrooted_mark(edit input) { is_unrooted = true }
+    marked = combine_marks(marked, read_marks(edit input))
     if input.eat("=") { break }
     match input.peek_byte() {
       none | some(';') => fail input.error("expected = after the tree's name")
@@ -84,12 +90,54 @@ fn read_tree(
   }
 
   var tree = newick.read_tree(edit input)
-  if is_unrooted { tree.is_unrooted = true }
+  marked = combine_marks(marked, tree.rooting)
+  tree.rooting = if marked == :unstated { block_rooting } else { marked }
   for edit leaf in tree.leaves {
     if (translation.get(leaf) else taxa.get(leaf)) is some(name) { leaf = name }
   }
 
   tree
+}
+
+// Sets `rooting` at each `rooted=yes` or `rooted=no`, and skips the other properties.
+fn read_properties(edit input: Scanner, edit rooting: Rooting) {
+  var previous = ""
+  while not eat(edit input, ";") {
+    token = read_property_token(edit input)
+    is_value = previous == "=" and newick.next_byte(edit input) != '='
+    if token == "rooted" and not is_value { rooting = read_rooted_value(edit input) }
+    previous = token
+  }
+}
+
+fn read_rooted_value(edit input: Scanner) -> Rooting {
+  if not eat(edit input, "=") { fail input.error("expected = after ROOTED") }
+  _ = newick.next_byte(edit input)
+  start = input.offset()
+  match read_property_token(edit input)[..] {
+    "yes" => :rooted
+    "no" => :unrooted
+    else => fail input.error_at(start, "expected yes or no for ROOTED")
+  }
+}
+
+// Returns a word, a quote or a punctuation mark, in lower case and without single quotes.
+fn read_property_token(edit input: Scanner) -> Text {
+  start = input.offset()
+  if input.eat(`"`) {
+    _ = input.eat_until_one_of(double_quote_ends)
+    if not input.eat(`"`) {
+      fail input.error_at(start, "this quote isn't closed before the ;")
+    }
+  } else if input.eat_chars_while(is_in_property_word).is_empty() {
+    skip_quote_or_char(edit input, "trees")
+  }
+
+  input.text_since(start).trim_chars("'").lower_ascii()
+}
+
+fn is_in_property_word(c: Char) -> Bool {
+  not c.is_space() and c is not '=' | ';' | '[' | '\'' | '(' | ')' | ','
 }
 
 // Returns the names by their numbers, from 1. A number that's also a name stands for that name.
@@ -139,16 +187,18 @@ fn read_translation(edit input: Scanner) -> Map<Text, Text> {
   names
 }
 
-// Fails if a missing semicolon or a misspelt command would take trees or their names with it.
 fn skip_command(edit input: Scanner, block: Str) {
-  while not eat(edit input, ";") {
-    match input.peek_byte() {
-      none => fail input.error("expected ;")
-      some('(' | ')' | ',') if block == "trees" =>
-        fail input.error("this isn't in a TREE or TRANSLATE command")
-      some('\'') => skip_quote(edit input, block)
-      else => _ = input.next()
-    }
+  while not eat(edit input, ";") { skip_quote_or_char(edit input, block) }
+}
+
+// Fails if a missing semicolon or a misspelt command would take trees or their names with it.
+fn skip_quote_or_char(edit input: Scanner, block: Str) {
+  match input.peek_byte() {
+    none => fail input.error("expected ;")
+    some('(' | ')' | ',') if block == "trees" =>
+      fail input.error("this isn't in a TREE or TRANSLATE command")
+    some('\'') => skip_quote(edit input, block)
+    else => _ = input.next()
   }
 }
 

@@ -19,7 +19,7 @@ test "trees are translated, and other blocks are skipped" {
     End;
     """
   expect read_trees(text) == newick.read_trees("""
-    (Allosaurus,(T._rex,New_find));
+    [&R] (Allosaurus,(T._rex,New_find));
     [&U] (T._rex,New_find,Allosaurus);
     [&U] (New_find,T._rex,Allosaurus);
     """)
@@ -95,6 +95,7 @@ const opening = """
   END;
   BEGIN TREES;
     Title 'Search (TBR; limit=100)'; ID 01a7; LINK Taxa = Taxa;
+    PROPERTIES by="a b" rooted=no;
     TRANSLATE 1 Mei, 2 'New find', 3 T._rex;
 
   """
@@ -103,14 +104,14 @@ const closing = "END;\nbegin figtree; set trees.order=false; set tips.color=#fff
 const whole_run = opening + tree_line + tree_line + closing
 
 test "a whole run's file is read" {
-  expect read_trees(whole_run) == newick.read_trees("(T._rex,(Mei,New_find));".repeat(2))
+  expect read_trees(whole_run) == newick.read_trees("[&R] (T._rex,(Mei,New_find));".repeat(2))
 }
 
 // Lists every text that one character's loss, addition or replacement can make.
 fn slips_in(text: Str) -> List<Text> {
   var slips = List<Text>()
   for at in 0..text.size {
-    for stray in ["", " ", "x", ";", "'", "=", "*", "(", "[", "]", "\u{a0}"] {
+    for stray in ["", " ", "x", ";", "'", `"`, "=", "*", "(", "[", "]", "\u{a0}"] {
       slips.push("{text[..at]}{stray}{text[at..]}")
       slips.push("{text[..at]}{stray}{text[at + 1..]}")
     }
@@ -217,21 +218,24 @@ test "a link that leaves several TAXA blocks to guess from is refused" {
 }
 
 test "a tree is unrooted even if its mark comes before the equals sign" {
-  expect read_trees("#NEXUS begin trees; tree t [&U] = (A,B,(C,D)); end;")[0].is_unrooted
+  expect read_trees("#NEXUS begin trees; tree t [&U] = (A,B,(C,D)); end;")[0].rooting == :unrooted
 }
 
-test "a tree is unrooted just if the mark is a comment of its own, anywhere before its branches" {
-  (comments, is_mark) = each(
-    ("[&U]", true),
-    ("[&W 0.5] [&u][note]", true),
-    ("[&R]", false),
-    ("[&Units=1]", false),
-    ("[was [&U] before]", false),
+test "a mark counts just if it's a comment of its own, anywhere before the tree's branches" {
+  (comments, rooting) = each(
+    ("[&U]", Rooting.unrooted),
+    ("[&W 0.5] [&u][note]", Rooting.unrooted),
+    ("[&R]", Rooting.rooted),
+    ("[&W 0.5] [&r][note]", Rooting.rooted),
+    ("[&Units=1]", Rooting.unstated),
+    ("[&Rate=1]", Rooting.unstated),
+    ("[was [&U] before]", Rooting.unstated),
+    ("[was [&R] before]", Rooting.unstated),
   )
   var parts: List<Text> = ["tree ", "*", each("t", "'t [&U]'"), "=", "(A,B,C);"]
   parts.insert(each(0..parts.size), comments)
   trees = read_trees("#NEXUS begin trees; {parts.join(each("", " "))} tree next = (A,B,C); end;")
-  expect trees.map(tree => tree.is_unrooted) == [is_mark, false]
+  expect trees.map(tree => tree.rooting) == [rooting, :unstated]
 }
 
 type Said = nothing | rooted | unrooted
@@ -312,4 +316,32 @@ test "each tree is rooted as its own marks say, or else as its block has said so
   }
 
   expect read_trees(in_any_capitals("{file}end;", edit rng)) == newick.read_trees(meaning)
+}
+
+test "any other value for ROOTED is refused, with its place" {
+  value = each("maybe", "n", "nope", "yes/no", "noé", "0", "''", "'no '", `"no"`, "=no", "")
+  expect read_trees(
+    "#NEXUS begin trees;\nproperties rooted = [yes] {value}; end;"
+  ) fails scan.ParseError { line: 2, column: 27, message: "expected yes or no for ROOTED", .. }
+}
+
+test "ROOTED needs its equals sign" {
+  expect problem("begin trees; properties a=b rooted {each("", "no")}; end;")
+    == "expected = after ROOTED"
+}
+
+test "nothing before it in its command hides rooted=no" {
+  before = each("\u{a0}", "empty= ", "rooted=yes ", `size=5" `, "a='b'", "a=b[c]")
+  expect read_trees("#NEXUS begin trees; properties {before}rooted=no; tree t = (A,B); end;")
+    == newick.read_trees("[&U] (A,B);")
+}
+
+test "PROPERTIES doesn't run on over trees or their names" {
+  next = each("tree t = (1,2);", "translate 1 A, 2 B;")
+  expect problem("begin trees; properties rooted=yes {next} end;")
+    == "this isn't in a TREE or TRANSLATE command"
+  expect problem("begin trees; properties by='; tree t = (A,B); properties by='; end;")
+    == newick.runaway_quote
+  expect problem(`begin trees; properties by="; tree t = (A,B); properties by="; end;`)
+    == "this quote isn't closed before the ;"
 }
