@@ -6,6 +6,7 @@ import ./read_report { read_report }
 import ./samples { Model, Sample, large_trees, write_trees }
 
 const three_trees = "(((A,B),C),(D,E));\n((E,D),(C,(B,A)));\n(((A,C),B),(D,E));\n"
+const only_svg = "pictures are saved as .svg, so give --out a name that ends in .svg"
 
 fn with_tool(scene: fn()) {
   scenarios.run(main, autostart: false, files: [("in", three_trees)], scene)
@@ -182,6 +183,21 @@ test "a picture is printed or saved" with scenarios {
     expect image.starts_with("<svg ") and image.ends_with("</svg>\n")
     expect run_command("in -o tree.SVG") == CommandResult {}
     expect read_file("tree.SVG") == image
+  })
+}
+
+test "a name that promises another kind of picture is refused" with scenarios {
+  input = "(A,(B,C));\n"
+  with_tool(() => {
+    expect run_command("-o tree.png", input: input) == refusal(2, only_svg)
+    expect read_file("tree.png") == none
+
+    write_file("Figure.PDF", "an earlier figure\n")
+    expect run_command("--svg -o Figure.PDF", input: input) == refusal(2, only_svg)
+    expect read_file("Figure.PDF") == "an earlier figure\n"
+
+    expect run_command("-o tree.png.txt", input: input) == CommandResult {}
+    expect read_file("tree.png.txt") == run_command("", input: input).stdout
   })
 }
 
