@@ -1,9 +1,10 @@
 // These tests run the real main on a simulated machine.
+import random
 import server/scenarios { CommandResult, check_all_or_nothing, read_file, run_command, write_file }
 import ./diagram { Diagram, drawn_groups, search_faults }
 import ./read_picture { read_picture }
 import ./read_report { read_report }
-import ./samples { Model, Sample, large_trees, write_trees }
+import ./samples { Model, Sample, in_any_capitals, large_trees, pick, write_trees }
 
 const three_trees = "(((A,B),C),(D,E));\n((E,D),(C,(B,A)));\n(((A,C),B),(D,E));\n"
 const only_svg = "pictures are saved as .svg, so give --out a name that ends in .svg"
@@ -198,6 +199,41 @@ test "a name that promises another kind of picture is refused" with scenarios {
 
     expect run_command("-o tree.png.txt", input: input) == CommandResult {}
     expect read_file("tree.png.txt") == run_command("", input: input).stdout
+  })
+}
+
+const picture_endings: List<Text> = [
+  "png", "ppm", "jpg", "jpeg", "gif", "tif", "tiff", "pdf", "eps",
+]
+
+fn all_files() -> Map<Text, List<u8>> { scenarios.main_host().edit_disk(disk => disk.files) }
+
+test "--out saves what its name promises, or is refused and changes no file" (
+  seed: u32,
+  asks_for_svg: Bool,
+  exists: Bool,
+) with scenarios {
+  var rng = random.new(seed)
+  command = if asks_for_svg { "in --svg" } else { "in" }
+  with_tool(() => {
+    image = run_command("in --svg").stdout
+    printed = run_command(command).stdout
+    for ending in picture_endings + ["svg", "txt", "apng", "pdfs", "jp", "bmp"] {
+      stem = pick(["tree", "tree.svg", "tree.png", "", "树"], edit rng)
+      name = in_any_capitals("{stem}.{ending}", edit rng)
+      if exists { write_file(name, "an earlier figure") }
+
+      var files = all_files()
+      outcome = run_command("{command} -o {name}")
+      if picture_endings.has(ending) {
+        expect outcome == refusal(2, only_svg)
+      } else {
+        expect outcome == CommandResult {}
+        files[name] = copy (if ending == "svg" { image } else { printed }).bytes
+      }
+
+      expect all_files() == files
+    }
   })
 }
 

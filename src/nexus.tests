@@ -1,5 +1,5 @@
 import random
-import ./samples { Sample }
+import ./samples { Sample, in_any_capitals, pick }
 
 fn problem(commands: Str) -> Text {
   _ = read_trees("#NEXUS {commands}") catch e { return e.message }
@@ -245,12 +245,6 @@ type Step =
   | plain_tree
   | properties(Said)
   | new_block(is_new_file: Bool)
-
-fn pick(choices: [Str], edit rng: random.Rng) -> Text { choices[rng.below(choices.size)] }
-
-fn in_any_capitals(text: Str, edit rng: random.Rng) -> Text {
-  text.chars.map(c => pick(["{c}".lower_ascii(), "{c}".upper_ascii()], edit rng)).join("")
-}
 
 fn properties_command(said: Said, edit rng: random.Rng) -> Text {
   gaps = ["", " ", "\r\n\t", "[rooted=yes;]", " [a [rooted=no]] ", "[&R]", "[&U]"]

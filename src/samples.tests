@@ -136,3 +136,9 @@ pub fn Sample.one_species(self, choice: u32) -> Text {
   species = @models()[0].leaves()
   species[Int(choice) % species.size]
 }
+
+pub fn pick(choices: [Str], edit rng: random.Rng) -> Text { choices[rng.below(choices.size)] }
+
+pub fn in_any_capitals(text: Str, edit rng: random.Rng) -> Text {
+  text.chars.map(c => pick(["{c}".lower_ascii(), "{c}".upper_ascii()], edit rng)).join("")
+}
