@@ -2,7 +2,6 @@
 
 ## Open questions
 - Should a tree with no `[&U]` mark but three branches at its root count as unrooted? Here it keeps the root that it was written with. Asking for `--outgroup` would be safer, but would refuse rooted trees with a many-way fork at the root.
-- Should `--out` refuse a name such as `tree.png` or `tree.ppm`? Here it gets the text report.
 
 ## Rules that must always hold
 1. A group is drawn only if more than half the trees have it and it meets my threshold, and every such group is drawn.
@@ -13,6 +12,7 @@
 6. Every home shown for a specimen comes from the trees, and each tree is counted for exactly one home.
 7. A specimen that I didn't name is taken out of the tree only if putting it back would blur the result.
 8. A tree that its file says is unrooted is never counted without an outgroup.
+9. A refused `--out` creates no file and changes none.
 
 ## Other rules
 - Named specimens are cut out first. The search then takes out fewer than half of the species that remain.

@@ -12,7 +12,7 @@ It reads Newick or NEXUS, from a file or standard input. The example's trees are
 
 | Option | Meaning |
 |-|-|
-| `-o`, `--out PATH` | Save the result. A name that ends in `.svg` gets the picture. |
+| `-o`, `--out PATH` | Save the result. A name that ends in `.svg` gets the picture. One that ends in `.png`, `.ppm`, `.jpg`, `.jpeg`, `.gif`, `.tif`, `.tiff`, `.pdf` or `.eps`, in any capitals, is refused, since pictures are only saved as SVG. |
 | `--svg` | Draw the picture, wherever it goes. |
 | `-t`, `--threshold PERCENT` | The share of the trees that a group needs, up to 100. It always needs more than half. |
 | `-s`, `--specimen NAME` | Show this species apart with its homes, even if it's stable. May be repeated. |

@@ -32,12 +32,19 @@ Options is cli.Cli {
   specimens as "-s --specimen NAME"
 }
 
-fn Options.wants_picture(self) -> Bool {
-  @svg or (@out is some(out) and out.text().lower_ascii().ends_with(".svg"))
+const other_picture_endings: List<Text> = [
+  ".png", ".ppm", ".jpg", ".jpeg", ".gif", ".tif", ".tiff", ".pdf", ".eps",
+]
+
+fn Options.wants_picture(self) -> Bool { @svg or @out_ends_with(".svg") }
+
+fn Options.out_ends_with(self, ending: Str) -> Bool {
+  @out is some(out) and out.text().lower_ascii().ends_with(ending)
 }
 
 table Misuse      | message: Str {
   output_is_input | "--out would overwrite the trees"
+  not_svg         | "pictures are saved as .svg, so give --out a name that ends in .svg"
   nothing_left    | "--specimen names every species, which leaves no tree to draw"
 }
 
@@ -77,6 +84,12 @@ fn run(options: Options) {
   claim before unstable.find(_, threshold) {
     threshold == options.threshold and not options.no_search
   }
+
+  // A refused --out creates no file and changes none.
+  claim if fails Misuse(_) { io.save_or_print never called }
+  claim never uses files except [files.read, io.save_or_print]
+
+  if other_picture_endings.any(ending => options.out_ends_with(ending)) { fail Misuse.not_svg }
 
   // Someone who writes 0.95 probably means 95.
   if options.threshold < 50 {

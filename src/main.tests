@@ -197,8 +197,13 @@ test "a name that promises another kind of picture is refused" with scenarios {
     expect run_command("--svg -o Figure.PDF", input: input) == refusal(2, only_svg)
     expect read_file("Figure.PDF") == "an earlier figure\n"
 
-    expect run_command("-o tree.png.txt", input: input) == CommandResult {}
-    expect read_file("tree.png.txt") == run_command("", input: input).stdout
+    // It's refused before the trees are read.
+    expect run_command("-t 1 -o tree.png", input: "(A,") == refusal(2, only_svg)
+
+    for name in ["tree.png.txt", "png", "steps"] {
+      expect run_command("-o {name}", input: input) == CommandResult {}
+      expect read_file(name) == run_command("", input: input).stdout
+    }
   })
 }
 
