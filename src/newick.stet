@@ -30,6 +30,56 @@ pub spec fn are_nested(spans: [Span]) -> Bool {
   }
 }
 
+// Many programs write an unrooted tree with no mark, and three branches at its first fork.
+pub fn WrittenTree.has_doubtful_root(self) -> Bool {
+  claim result == (@rooting == :unstated and @has_three_first_branches())
+
+  if @rooting != :unstated { return false }
+
+  // Any leaf between the first branch and the last is on a third.
+  size = @leaves.size
+  var first_branch_end = 1, last_branch_start = size - 1
+  for done, span in @spans {
+    invariant first_branch_end >= 1 and last_branch_start < size
+    invariant first_branch_end == 1 or any branch in @spans {
+      branch.from == 0 and branch.to == first_branch_end and branch.to < size
+    }
+
+    invariant last_branch_start == size - 1 or any branch in @spans {
+      branch.from > 0 and branch.from == last_branch_start and branch.to >= size
+    }
+
+    invariant every seen in @spans[..done] {
+      not (seen.from == 0 and first_branch_end < seen.to < size)
+        and not (0 < seen.from < last_branch_start and seen.to >= size)
+    }
+
+    if span.from == 0 and span.to < size { first_branch_end = max(first_branch_end, span.to) }
+    if span.from > 0 and span.to >= size { last_branch_start = min(last_branch_start, span.from) }
+  }
+
+  prove if first_branch_end < last_branch_start {
+    @part_at_first_fork(0, first_branch_end) and @part_at_first_fork(first_branch_end, size - 1)
+  }
+
+  first_branch_end < last_branch_start
+}
+
+spec fn WrittenTree.has_three_first_branches(self) -> Bool {
+  any c in 0..@leaves.size {
+    any b in 0..c {
+      any a in 0..b { @part_at_first_fork(a, b) and @part_at_first_fork(b, c) }
+    }
+  }
+}
+
+// Leaf `a` comes before `b`, and any parentheses around both are around the whole tree.
+spec fn WrittenTree.part_at_first_fork(self, a: Int, b: Int) -> Bool {
+  every span in @spans {
+    if span.from <= a and b < span.to { span.from == 0 and span.to >= @leaves.size }
+  }
+}
+
 pub const runaway_quote = "this quote runs on over a tree"
 const word_ends = ascii_set("()[]',:; \t\r\n")
 

@@ -1,3 +1,5 @@
+import ./samples { Sample, write_trees }
+
 fn problem(text: Str) -> Text {
   _ = read_trees(text) catch e { return "{e.line}:{e.column} {e.message}" }
   "none"
@@ -48,4 +50,31 @@ test "a comment that only mentions the mark doesn't make a tree unrooted" {
 test "a tree with both marks is unrooted" {
   expect read_trees("[&R][&U] A; [&u][&r] A; [&r] A; A;").map(tree => tree.rooting)
     == [:unrooted, :unrooted, :rooted, :unstated]
+}
+
+fn is_doubtful(text: Str) -> Bool { read_trees(text)[0].has_doubtful_root() }
+
+test is_doubtful {
+  "(A,B,C);"           => true
+  "(A,B,C,D);"         => true
+  "(((A,(B),(C,D))));" => true
+  "[&R] (A,B,C);"      => false
+  "[&U] (A,B,C);"      => false
+  "((A,B,C),D);"       => false
+  "(((A),((B,C,D))));" => false
+  "(A,B);"             => false
+  "((A));"             => false
+  "A;"                 => false
+}
+
+test "a root is doubtful just if the model's has three branches or more, however it's written" (
+  sample: Sample,
+  order: u32,
+) {
+  for model in sample.models() {
+    text = write_trees([model], order)
+    padded = text.replace("A", "(A)").replace("(", "((").replace(")", "))")
+    expected = model is :fork(branches) and branches.size >= 3
+    expect is_doubtful(text) == expected and is_doubtful(padded) == expected
+  }
 }
