@@ -1,7 +1,7 @@
 # Notes
 
 ## Open questions
-- Should a tree with no `[&U]` mark but three branches at its root count as unrooted? Here it keeps the root that it was written with. Asking for `--outgroup` would be safer, but would refuse rooted trees with a many-way fork at the root.
+None.
 
 ## Rules that must always hold
 1. A group is drawn only if more than half the trees have it and it meets my threshold, and every such group is drawn.
@@ -13,6 +13,7 @@
 7. A specimen that I didn't name is taken out of the tree only if putting it back would blur the result.
 8. A tree that its file says is unrooted is never counted without an outgroup.
 9. A refused `--out` creates no file and changes none.
+10. The warning of a doubtful root never changes the result, and doesn't depend on the order of branches or trees.
 
 ## Other rules
 - Named specimens are cut out first. The search then takes out fewer than half of the species that remain.
@@ -22,6 +23,7 @@
 - Every tree counts once, even if it repeats another. Branch lengths, labels on groups and weights such as `[&W 0.5]` are ignored.
 - `[&U]` or `[&R]` marks a tree if it's a comment of its own, in any capitals, anywhere before the tree's first parenthesis.
 - If a block sets `rooted` more than once, even in one command, a tree goes by the latest before it. `yes` or `no` may be in single quotes. `rooted` with no value is refused, and so is a value in double quotes that isn't closed before the next semicolon.
+- Doubtful roots are counted in the trees as they were written, before any specimen is cut out.
 - A NEXUS block with no `END;` is refused, since the file may have been cut short. So is a command with `#NEXUS` inside it. Whole files may be joined end to end.
 - NEXUS commands that aren't needed are skipped, unless that could lose a tree. So these are refused: a command outside any block, an unknown one in a TREES block that has a bare parenthesis or comma, and a quote that runs on over a tree.
 - In NEXUS, a number that isn't translated means a species of the TAXA block that `LINK` names, or else of the latest one in the same file. A `LINK` to an unknown title is refused if there are several TAXA blocks.

@@ -30,6 +30,8 @@ A tree that its file says is unrooted is refused without `--outgroup`.
 - A tree's own mark comes first. `[&U]` or NEXUS's UTREE means unrooted, and `[&R]` means rooted. A tree with both kinds is unrooted.
 - A tree with no mark goes by `PROPERTIES rooted=no` or `rooted=yes`, which applies to the trees after it in that TREES block alone. Any other value for `rooted` is refused.
 
+Many programs write unrooted trees with no mark and three branches at the first fork. Rooted trees can look the same, so such a tree keeps its written root, and you're warned. A tree is doubtful if neither it nor its block says whether it's rooted, and its first fork has three or more branches. Parentheses around a single branch aren't a fork. When a run without `--outgroup` gives a result and any tree is doubtful, one line on standard error says how many are, and suggests `--outgroup`. The report, picture and exit code stay the same. An unmarked unrooted tree with a two-way first fork can't be noticed.
+
 ## Limits
 
 - A specimen is unstable if leaving it out of every tree raises the total of the drawn groups' counts. So a higher threshold can make many more specimens unstable, and a fossil that mostly stays put remains in the tree unless you name it.

@@ -85,6 +85,13 @@ fn run(options: Options) {
     threshold == options.threshold and not options.no_search
   }
 
+  // The warning comes once the result is out, and counts among all the trees that were read.
+  claim before warn_of_doubtful_roots(count) {
+    options.outgroup is none
+      and io.save_or_print returned _
+      and any read_trees(_) returned read { count == read.count(tree => tree.has_doubtful_root()) }
+  }
+
   // A refused --out creates no file and changes none.
   claim if fails Misuse(_) { io.save_or_print never called }
   claim never uses files except [files.read, io.save_or_print]
@@ -96,7 +103,12 @@ fn run(options: Options) {
     Log.line("fossil-tree: a threshold below 50 percent has no effect")
   }
 
-  trees = Forest.of(read_trees(open_input(options)), options.outgroup)
+  // The written trees are large, so they're dropped before the search.
+  (trees, doubtful_count) = {
+    written = read_trees(open_input(options))
+    (Forest.of(written, options.outgroup), written.count(tree => tree.has_doubtful_root()))
+  }
+
   named = Group.of(options.specimens.map(name => trees.find(name)))
   if named.has_all(trees.species) { fail Misuse.nothing_left }
 
@@ -109,6 +121,15 @@ fn run(options: Options) {
   summary = Summary.of(trees, options.threshold, aside)
   output = if options.wants_picture() { picture.draw(summary) } else { report.write(summary) }
   io.save_or_print(options.out?.path(), add => add(output))
+  if options.outgroup is none and doubtful_count > 0 { warn_of_doubtful_roots(doubtful_count) }
+}
+
+fn warn_of_doubtful_roots(count: Int) {
+  subject = if count == 1 { "1 tree has" } else { "{count} trees have" }
+  io.print_error(
+    "fossil-tree: {subject} a doubtful root (unmarked, with three or more branches), "
+      + "so consider naming a species with --outgroup"
+  )
 }
 
 // Refuses an input that --out would replace.

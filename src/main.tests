@@ -258,6 +258,70 @@ test "a threshold below half gets a warning" with scenarios {
   })
 }
 
+fn root_warning(count: Int) -> Text {
+  if count == 0 { return "" }
+  "fossil-tree: {count} {if count == 1 { "tree has" } else { "trees have" }} a doubtful root "
+    + "(unmarked, with three or more branches), so consider naming a species with --outgroup\n"
+}
+
+test "doubtful roots get one warning, if there's a result and no outgroup" with scenarios {
+  input = "(A,B,(C,(D,E)));\n((A,B),C,(D,E));\n(((A,B),C),D,E);\n"
+  expected = """
+    Consensus of 3 trees of 5 species
+    A group's number is how many trees have it. It needs 2 to be drawn (more than half).
+
+    [root]
+    ├─ C
+    ├─ [2]
+    │  ├─ A
+    │  └─ B
+    └─ [2]
+       ├─ D
+       └─ E
+
+    """
+  with_tool(() => {
+    expect run_command("--no-search", input: input)
+      == CommandResult { stdout: expected, stderr: root_warning(3) }
+    expect run_command("--no-search -o out", input: input)
+      == CommandResult { stderr: root_warning(3) }
+    expect read_file("out") == expected
+
+    expect run_command("--outgroup A", input: input).stderr == ""
+    expect run_command("-s X", input: input) == refusal(1, "the trees have no species called \"X\"")
+    expect run_command("", input: "{input}[&U]{input}") == needs_outgroup(4)
+    expect run_command("-o no/out", input: input)
+      == refusal(2, "\"no/out\": no such file or folder")
+  })
+}
+
+test "a tree isn't doubtful if it or its block says that it's rooted" with scenarios {
+  input = """
+    #NEXUS
+    begin trees; tree doubtful = (A,B,C); properties rooted=yes; tree t = (A,B,C); end;
+    begin trees; tree doubtful = (A,B,C); tree t [&R] = (A,B,C); end;
+    """
+  with_tool(() => {
+    expect run_command("", input: input).stderr == root_warning(2)
+  })
+}
+
+test "the warning counts the model's doubtful roots, and changes nothing else" (
+  sample: Sample,
+  order: u32,
+) with scenarios {
+  count = sample.models().count(tree => tree is :fork(branches) and branches.size >= 3)
+  marked = sample.written().lines().map(tree => "[&R] {tree}").join("")
+  named = sample.some_species(order).chars.map(name => "-s {name}").join(" ")
+  with_tool(() => {
+    arguments = each("", "--svg", named[..])
+    expect run_command(arguments, input: sample.written(order)) == CommandResult {
+      stdout: run_command(arguments, input: marked).stdout,
+      stderr: root_warning(count),
+    }
+  })
+}
+
 // Runs the command for a report and for a picture, and compares both with the model's diagram.
 fn check_command(input: Str, options: Str, trees: [Model], named: Str, percent: Int) {
   arguments = "{options} -t {percent} {named.chars.map(name => "-s {name}").join(" ")}"

@@ -61,3 +61,10 @@ done
 "$PROGRAM" < in | cmp - report
 cat in | "$PROGRAM" -o piped
 cmp report piped
+
+# A warning that can't be written changes neither the result nor the exit code.
+echo '(A,B,(C,D));' > doubtful
+expect_exit 0 "$PROGRAM" doubtful
+expect_text err '1 tree has a doubtful root'
+"$PROGRAM" doubtful > unwarned 2< doubtful
+cmp out unwarned
