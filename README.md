@@ -21,7 +21,7 @@ It reads Newick or NEXUS, from a file or standard input. The example's trees are
 
 A group's number counts the trees that have it once the specimens shown apart are cut out. A solid badge counts the trees that attach a specimen to that branch. A hollow one counts those that put it somewhere inside that fork, on no branch that's drawn.
 
-It exits with 1 for a mistake in the trees or a name that they lack, and with 2 for a wrong option or a file that it can't read or save.
+It exits with 1 for a mistake in the trees or a name that they lack, and with 2 for a wrong option, a refused `--out`, or a file that it can't read or save.
 
 ## Roots
 
@@ -53,13 +53,16 @@ The proofs start from the names and pairs of parentheses that were read from eac
 - **The homes.** Each tree gives a specimen exactly one home, at the smallest tip or fork that holds its closest relatives in that tree. It's "beside" them only if they're a branch both there and in the consensus. Each home's count is exact and above zero, and the counts add up to the number of trees.
 - **Order.** Groups with the same species count as the same group, and the order of the trees changes no group's count.
 - **The search** is given the threshold that you asked for, and doesn't run with `--no-search`. It takes out fewer than half of the species that it's given, though the helper that counts a set's species for this limit is only tested to be exact.
+- **The warning** of doubtful roots comes only without `--outgroup`, and only after the result has been printed or saved. It's given the exact number of trees that were read as neither rooted nor unrooted, and have three or more branches at their first fork.
+
+One thing is proved of a refusal: a run that refuses `--out` creates no file and changes none.
 
 ## What's only tested
 
-- **Reading the file:** Newick and NEXUS, by examples, with damaged input and on generated trees. That includes finding the `[&U]` mark, and the names that NEXUS's numbers stand for. One NEXUS file is tried with a slip at every place, and is always refused or read with all its trees. All that's proved of it is that the pairs of parentheses never cross.
+- **Reading the file:** Newick and NEXUS, by examples, with damaged input and on generated trees. That includes what the marks and PROPERTIES say of each tree's root, and the names that NEXUS's numbers stand for. One NEXUS file is tried with a slip at every place, and is always refused or read with all its trees. All that's proved of it is that the pairs of parentheses never cross.
 - **Which specimens the search finds,** and that it finds any. Against a plain model, at thresholds from 50 to 100: putting back any one that it found lowers the total of the groups' counts, and taking out one more doesn't raise it, while those that are out remain a minority. The search doesn't try every combination, so a better one may exist.
 - **The text and the picture.** The command is run on generated trees, with and without named specimens and an outgroup, and on a few with up to 131 species or 70 trees. Its text and its SVG are read back and compared with the model's ladder, counts, boxes and homes. The SVG is read by position, so a name, count, badge or dashed line on the wrong branch is caught. No test renders it, and the width of its text is an estimate.
-- **On generated trees:** that no branches cross, that no badges or boxes overlap, that no name is cut off, and that reordering branches or trees leaves the output the same to the byte.
-- **By examples:** the wording, the error messages and exit codes, that `--out` spares the trees, and that a file is saved whole or not at all. A script runs the built program on 1,000 trees of 305 species.
+- **On generated trees:** that no branches cross, that no badges or boxes overlap, that no name is cut off, that the warning is printed when it's due and changes neither the result nor the exit code, and that reordering branches or trees leaves the output the same to the byte.
+- **By examples:** the wording, the error messages and exit codes, that `--out` spares the trees and refuses just the listed endings, and that a file is saved whole or not at all. A script runs the built program on 1,000 trees of 305 species.
 
 Checked on every run: at least one species stays in the tree.
