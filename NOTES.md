@@ -25,7 +25,7 @@ None.
 - If a block sets `rooted` more than once, even in one command, a tree goes by the latest before it. `yes` or `no` may be in single quotes. `rooted` with no value is refused, and so is a value in double quotes that isn't closed before the next semicolon.
 - Doubtful roots are counted in the trees as they were written, before any specimen is cut out.
 - A NEXUS block with no `END;` is refused, since the file may have been cut short. So is a command with `#NEXUS` inside it. Whole files may be joined end to end.
-- NEXUS commands that aren't needed are skipped, unless that could lose a tree. So these are refused: a command outside any block, an unknown one in a TREES block that has a bare parenthesis or comma, and a quote that runs on over a tree.
+- NEXUS commands that aren't needed are skipped, unless that could lose a tree. So these are refused: a command outside any block, PROPERTIES or an unknown command in a TREES block if it has a bare parenthesis or comma, and a quote that runs on over a tree. A misspelt PROPERTIES is skipped, as is one that follows a skipped command with no semicolon.
 - In NEXUS, a number that isn't translated means a species of the TAXA block that `LINK` names, or else of the latest one in the same file. A `LINK` to an unknown title is refused if there are several TAXA blocks.
 - Names are compared exactly, except that an underscore outside quotes is a space. A name can't be blank or hold a control character.
 - A threshold may have four decimal places, and is never rounded: 2 trees of 3 meet 66.6666 but not 66.6667. One below 50 acts as 50, with a warning.
