@@ -14,6 +14,9 @@ None.
 8. A tree that its file says is unrooted is never counted without an outgroup.
 9. A refused `--out` creates no file and changes none.
 10. The warning of a doubtful root never changes the result, and doesn't depend on the order of branches or trees.
+11. A specimen's count for a clade is exactly how many trees put it there, whatever the threshold and whichever others are shown apart.
+12. Every clade's name is either on the one branch that enough trees give it, or listed as not placed.
+13. Naming clades changes no group, count, home or choice of specimens.
 
 ## Other rules
 - Named specimens are cut out first. The search then takes out fewer than half of the species that remain.
@@ -30,3 +33,8 @@ None.
 - Names are compared exactly, except that an underscore outside quotes is a space. A name can't be blank or hold a control character.
 - A threshold may have four decimal places, and is never rounded: 2 trees of 3 meet 66.6666 but not 66.6667. One below 50 acts as 50, with a warning.
 - `--out` is refused if it's the file that the trees are read from, whether that's named or given by `< FILE`. It can't be told for a pipe, or for standard input that's partly read or open for writing too.
+- `--out` is also refused if it's the `--clades` file, under any name.
+- A clades file with no definitions still gives each specimen its list of clades, which says `none`.
+- In a clades file, a `#` begins a comment if only spaces come before it on its line. Anywhere else it's part of a name, and so is an apostrophe that doesn't begin one. An underscore in quotes stays an underscore, and one at the edge of a bare name is a space that's kept, both as in the trees.
+- A clades file's lines may end in LF, CR LF or CR, and byte-order marks are ignored. A line that isn't UTF-8 is a mistake, and exits with 1. Only the first mistake is reported.
+- In the picture, a branch's names stand on one line above it, and the branch is lengthened to fit them. The names that aren't placed are listed below the tree.
