@@ -81,6 +81,7 @@ spec fn WrittenTree.part_at_first_fork(self, a: Int, b: Int) -> Bool {
 }
 
 pub const runaway_quote = "this quote runs on over a tree"
+pub const control_in_name = "this name has a control character in it"
 const word_ends = ascii_set("()[]',:; \t\r\n")
 
 // Reads every tree in the text. Fails with a `scan.ParseError`.
@@ -153,9 +154,7 @@ pub fn read_name(edit input: Scanner) -> Text {
   start = input.offset()
   name = read_label(edit input)
   if name.is_blank() { fail input.error_at(start, "expected a species' name") }
-  if name.chars.any(c => c.is_unsafe_to_print()) {
-    fail input.error_at(start, "this name has a control character in it")
-  }
+  if name.chars.any(c => c.is_unsafe_to_print()) { fail input.error_at(start, control_in_name) }
 
   name
 }
