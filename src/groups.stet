@@ -96,6 +96,10 @@ pub fn Group.has_all(self, other: Group) -> Bool {
   every at, word in other.words { (word & ~@word(at)) == 0 }
 }
 
+pub fn Group.has_any(self, other: Group) -> Bool {
+  any at, word in other.words { (word & @word(at)) != 0 }
+}
+
 pub fn Group.count(self) -> Int { @words.sum(word => Int(word.count_ones())) }
 
 // Returns the species in ascending order.

@@ -6,6 +6,7 @@ test "a Group agrees with a Set" (a: Set<u8>, b: Set<u8>) {
   expect group_of(a).union(group_of(b)) == group_of(a.union(b))
   expect group_of(a).without(group_of(b)) == group_of(a.difference(b))
   expect group_of(a).has_all(group_of(b)) == a.has_all(b)
+  expect group_of(a).has_any(group_of(b)) == a.has_any(b)
 }
 
 test "a group that loses its last word equals one that never had it" {
