@@ -4,6 +4,7 @@ import io
 import scan
 import system
 import ./consensus { Threshold }
+import ./definitions { Definition }
 import ./forest { Forest }
 import ./groups { Group, Species }
 import ./newick
@@ -20,6 +21,7 @@ data Options {
   threshold: Threshold = 50,  // the share of the trees that a group needs, besides more than half
   specimens: List<Text>,      // show this species separately, with its possible homes
   outgroup: Text?,            // root every tree so that this species branches off first
+  clades: cli.File?,          // name the clades defined here, by lines like "Abidae = A, B ~ C"
   no_search: Bool,            // don't search for unstable specimens
   svg: Bool,                  // draw a picture, which is also what an --out that ends in .svg gets
 }
@@ -42,10 +44,11 @@ fn Options.out_ends_with(self, ending: Str) -> Bool {
   @out is some(out) and out.text().lower_ascii().ends_with(ending)
 }
 
-table Misuse      | message: Str {
-  output_is_input | "--out would overwrite the trees"
-  not_svg         | "pictures are saved as .svg, so give --out a name that ends in .svg"
-  nothing_left    | "--specimen names every species, which leaves no tree to draw"
+table Misuse       | message: Str {
+  output_is_input  | "--out would overwrite the trees"
+  output_is_clades | "--out would overwrite the clades"
+  not_svg          | "pictures are saved as .svg, so give --out a name that ends in .svg"
+  nothing_left     | "--specimen names every species, which leaves no tree to draw"
 }
 
 fn run(options: Options) {
@@ -54,13 +57,13 @@ fn run(options: Options) {
     outgroup == options.outgroup and any read_trees(_) returned read { written == read }
   }
 
-  claim before Summary.of(counted, threshold, _) {
+  claim before Summary.of(counted, threshold, _, _) {
     threshold == options.threshold
       and any Forest.of(_, _) returned read { identical(counted, read) }
   }
 
   // Each named specimen is shown apart, and without the search no other is.
-  claim before Summary.of(counted, _, apart) {
+  claim before Summary.of(counted, _, apart, _) {
     (every name in options.specimens {
       any species: Species {
         apart.has(species) and forest.means(name, species, counted.names)
@@ -97,6 +100,9 @@ fn run(options: Options) {
   claim never uses files except [files.read, io.save_or_print]
 
   if other_picture_endings.any(ending => options.out_ends_with(ending)) { fail Misuse.not_svg }
+  if options.clades is some(file) and io.stat(file.path()) is some(stat) {
+    refuse_to_overwrite(stat, options.out, :output_is_clades)
+  }
 
   // Someone who writes 0.95 probably means 95.
   if options.threshold < 50 {
@@ -112,13 +118,14 @@ fn run(options: Options) {
   named = Group.of(options.specimens.map(name => trees.find(name)))
   if named.has_all(trees.species) { fail Misuse.nothing_left }
 
+  defined = options.clades.map(file => read_clades(file, trees.names))
   aside = if options.no_search {
     named
   } else {
     named.union(unstable.find(trees.without(named), options.threshold))
   }
 
-  summary = Summary.of(trees, options.threshold, aside)
+  summary = Summary.of(trees, options.threshold, aside, defined)
   output = if options.wants_picture() { picture.draw(summary) } else { report.write(summary) }
   io.save_or_print(options.out?.path(), add => add(output))
   if options.outgroup is none and doubtful_count > 0 { warn_of_doubtful_roots(doubtful_count) }
@@ -135,18 +142,21 @@ fn warn_of_doubtful_roots(count: Int) {
 // Refuses an input that --out would replace.
 fn open_input(options: Options) -> io.Reader {
   if options.file is some(file) {
-    if io.stat(file.path()) is some(stat) { refuse_to_overwrite(stat, options.out) }
+    if io.stat(file.path()) is some(stat) {
+      refuse_to_overwrite(stat, options.out, :output_is_input)
+    }
+
     return io.reader(file.path())
   }
 
   redirected = io.open_stdin() else return io.stdin()
-  refuse_to_overwrite(redirected.stat(), options.out)
+  refuse_to_overwrite(redirected.stat(), options.out, :output_is_input)
   redirected.into_reader()
 }
 
-fn refuse_to_overwrite(input: io.Stat, out: cli.File?) {
+fn refuse_to_overwrite(input: io.Stat, out: cli.File?, misuse: Misuse) {
   if out is some(file) and io.stat(file.path()) is some(stat) and stat.is_same_file(input) {
-    fail Misuse.output_is_input
+    fail misuse
   }
 }
 
@@ -160,6 +170,10 @@ fn read_trees(take input: io.Reader) -> List<newick.WrittenTree> {
   if nexus.is_nexus(text) { nexus.read_trees(text) } else { newick.read_trees(text) }
 }
 
+fn read_clades(file: cli.File, species_names: [Text]) -> List<Definition> {
+  definitions.read_all(file.text(), io.reader(file.path()).read_all(), species_names)
+}
+
 fn report_error(exit_code: u8, message: Str) -> u8 {
   io.report(exit_code, "fossil-tree: {system.unquoted_line(message)}")
 }
@@ -171,6 +185,7 @@ fn main() -> u8 {
       NotUtf8(_) => report_error(1, "the input isn't UTF-8 text")
       scan.ParseError(e) => report_error(1, "line {e.line}, column {e.column}: {e.message}")
       forest.Problem(problem) => report_error(1, problem.message())
+      definitions.Mistake(e) => report_error(1, "{e.file_name}, line {e.line}: {e.message}")
       Misuse(misuse) => report_error(2, misuse.message)
       io.Error(e) => report_error(2, "{e}")
     }

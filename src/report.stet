@@ -1,21 +1,40 @@
 // Writes a summary as text, for a terminal.
+import ./groups { Species }
 import ./homes { Wanderer }
 import ./summary { Summary }
 
 pub fn write(summary: Summary) -> Text {
-  sections = summary.wanderers.map(wanderer => "\n{list_homes(summary, wanderer)}")
-  "{summary.heading()}\n{summary.notes().join("\n")}\n\n{outline(summary)}{sections.join("")}"
+  var sections: List<Text> = [
+    "{summary.heading()}\n{summary.notes().join("\n")}\n",
+    outline(summary),
+  ]
+  unplaced = summary.unplaced_clades()
+  if not unplaced.is_empty() { sections.push("Not placed: {unplaced.join(", ")}\n") }
+
+  for wanderer in summary.wanderers {
+    sections.push(list_homes(summary, wanderer))
+    if summary.clades is not none {
+      sections += wanderer.members.members().map(specimen => list_clades(summary, specimen))
+    }
+  }
+
+  sections.join("\n")
 }
 
 fn list_homes(summary: Summary, wanderer: Wanderer) -> Text {
-  total = "{summary.tree_count}"
-  var text = "Possible homes of {summary.names_in(wanderer.members).join(" and ")}:\n"
-  for home in wanderer.homes {
-    count = "{home.count}".pad_start(total.size)
-    text.add("  {count} of {total}  {summary.describe(home.place)}\n")
-  }
+  lines =
+    wanderer.homes.map(home => counted_line(summary, home.count, summary.describe(home.place)))
+  "Possible homes of {summary.names_in(wanderer.members).join(" and ")}:\n{lines.join("")}"
+}
 
-  text
+fn list_clades(summary: Summary, specimen: Species) -> Text {
+  lines = summary.clades_of(specimen).map(tally => counted_line(summary, tally.count, tally.name))
+  "Clades of {summary.names[specimen]}:\n{if lines.is_empty() { "  none\n" } else { lines.join("") }}"
+}
+
+fn counted_line(summary: Summary, count: Int, subject: Str) -> Text {
+  total = "{summary.tree_count}"
+  "  {"{count}".pad_start(total.size)} of {total}  {subject}\n"
 }
 
 fn outline(summary: Summary) -> Text {
@@ -35,8 +54,9 @@ fn outline(summary: Summary) -> Text {
       "[root]"
     }
 
+    clade_names = summary.clade_label(step.node).map(names => " = {names}") else ""
     indents.truncate(step.depth)
-    text.add("{indents.join("")}{branch}{label}\n")
+    text.add("{indents.join("")}{branch}{label}{clade_names}\n")
     indents.push(indent)
   }
 

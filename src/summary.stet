@@ -1,5 +1,7 @@
 // Works out everything that the report and the picture show.
+import ./clades { Clade }
 import ./consensus { Threshold, deserves_drawing, support }
+import ./definitions { Definition }
 import ./forest { Forest, is_proper }
 import ./groups { Group, Species }
 import ./homes { Place, Wanderer }
@@ -12,7 +14,11 @@ pub data Summary {
   ladder: Ladder,
   wanderers: List<Wanderer>,
   blurred_group_count: Size,  // how many groups would be drawn if no specimen were left out
+  clades: List<Clade>?,       // in their file's order, or none if there's no such file
 }
+
+// A clade's name, and a number of trees.
+pub data Tally { name: Text, count: Int }
 
 // How many of the trees have the group, once the specimens that are `aside` are cut out of them.
 spec fn support_without(trees: Forest, aside: Group, group: Group) -> Int {
@@ -20,7 +26,12 @@ spec fn support_without(trees: Forest, aside: Group, group: Group) -> Int {
 }
 
 // The specimens that are `aside` are shown separately.
-pub fn Summary.of(trees: Forest, threshold: Threshold, aside: Group) -> Summary {
+pub fn Summary.of(
+  trees: Forest,
+  threshold: Threshold,
+  aside: Group,
+  defined: List<Definition>? = none,
+) -> Summary {
   require not aside.has_all(trees.species)
 
   claim result.names == trees.names
@@ -84,6 +95,7 @@ pub fn Summary.of(trees: Forest, threshold: Threshold, aside: Group) -> Summary 
 
   wanderers = homes.find_wanderers(trees, aside, ladder)
   blurred_group_count = consensus.agreed_groups(trees.trees, threshold).size
+  named = defined.map(all => all.map(one => Clade.of(one, trees, threshold, aside, ladder)))
   Summary {
     names: trees.names,
     tree_count: trees.trees.size,
@@ -91,11 +103,45 @@ pub fn Summary.of(trees: Forest, threshold: Threshold, aside: Group) -> Summary 
     ladder,
     wanderers,
     blurred_group_count,
+    clades: named,
   }
 }
 
 pub fn Summary.names_in(self, group: Group) -> List<Text> {
   group.members().map(species => @names[species])
+}
+
+fn Summary.clades_at(self, node: NodeId) -> List<Tally> {
+  all = @clades else return []
+  all.filter_map(clade => if clade.placement is some(placement) and placement.node == node {
+    Tally { name: clade.name, count: placement.count }
+  } else {
+    none
+  })
+}
+
+// Returns a node's names and their counts, as in "Abidae (3) = Aboidea (5)".
+pub fn Summary.clade_label(self, node: NodeId) -> Text? {
+  names = @clades_at(node).map(tally => "{tally.name} ({tally.count})")
+  if names.is_empty() { none } else { names.join(" = ") }
+}
+
+pub fn Summary.unplaced_clades(self) -> List<Text> {
+  all = @clades else return []
+  all.filter_map(clade => if clade.placement is none { clade.name } else { none })
+}
+
+// Lists the clades that hold the specimen in any tree. The commonest is first.
+pub fn Summary.clades_of(self, specimen: Species) -> List<Tally> {
+  all = @clades else return []
+  var tallies = List<Tally>()
+  for clade in all {
+    count = clade.specimen_counts.get(specimen) else panic("the specimen is shown apart")
+    if count > 0 { tallies.push(Tally { name: clade.name, count }) }
+  }
+
+  tallies.sort_by(tally => -tally.count)  // Ties keep the file's order.
+  tallies
 }
 
 pub fn Summary.heading(self) -> Text {
@@ -134,11 +180,15 @@ pub fn Summary.describe(self, place: Place) -> Text {
   }
 }
 
-// A large group is named by one species from each of two branches, which no other fork separates.
+// A large group with no clade's name is told by one species from each of two branches, which no
+// other fork separates.
 fn Summary.describe_node(self, node: NodeId) -> Text {
   names = @names_in(@ladder.nodes[node].members)
   if names.size <= 3 { return names.join(" + ") }
   if node == @ladder.root() { return "all {names.size} species in the tree" }
+  if @clades_at(node).first() is some(clade) {
+    return "the {names.size} drawn species of {clade.name}"
+  }
 
   firsts = @ladder.children[node].map(child => @names_in(@ladder.nodes[child].members)[0])
   "the {names.size} species of the smallest group with {firsts[0]} and {firsts[1]}"

@@ -68,3 +68,18 @@ expect_exit 0 "$PROGRAM" doubtful
 expect_text err '1 tree has a doubtful root'
 "$PROGRAM" doubtful > unwarned 2< doubtful
 cmp out unwarned
+
+# The clades are kept too, whatever --out calls them. They may come from a pipe, but not a folder.
+echo 'Abidae = A, B' > clades
+ln -s clades soft_clades
+ln clades hard_clades
+for input in clades soft_clades hard_clades; do
+  for output in clades soft_clades hard_clades; do
+    expect_exit 2 "$PROGRAM" in --clades $input -o $output
+    expect_text err 'would overwrite the clades'
+  done
+done
+
+cat clades | expect_exit 0 "$PROGRAM" in --clades /dev/stdin
+expect_text out '└─ [2] = Abidae (2)'
+expect_exit 2 "$PROGRAM" in --clades .
