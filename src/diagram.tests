@@ -2,10 +2,16 @@
 import ./samples { Model, split_letters }
 
 // The label is a species' name or a group's count, and the root has none. The top branch is first.
-pub data Twig { label: Text, branches: List<Twig> }
+// `clades` has the names on the branch, such as "Abidae (3)".
+pub data Twig { label: Text, branches: List<Twig>, clades: List<Text> = [] }
 
 // `homes` is sorted, and has a line such as "XY beside AB 2" for each home of each box.
-pub data Diagram { tree: Twig, homes: List<Text> }
+pub data Diagram {
+  tree: Twig,
+  homes: List<Text>,
+  unplaced: List<Text> = [],
+  specimen_clades: Map<Text, List<Text>> = Map(),  // lines such as "Abidae in 2 of 5"
+}
 
 pub fn Twig.letters(self) -> Text {
   if @branches.is_empty() { return @label }

@@ -2,6 +2,7 @@
 import random
 import server/scenarios { CommandResult, check_all_or_nothing, read_file, run_command, write_file }
 import ./diagram { Diagram, drawn_groups, search_faults }
+import ./naming { named_diagram, some_taxa, write_taxa }
 import ./read_picture { read_picture }
 import ./read_report { read_report }
 import ./samples { Model, Sample, in_any_capitals, large_trees, pick, write_trees }
@@ -725,4 +726,41 @@ test "a clades file that's wrong, unreadable or also --out gives no result" with
       == refusal(2, "--out would overwrite the clades")
     expect read_file("clades.txt") == "Abidae = A, B\n"
   })
+}
+
+// The expected specimens are those that the command picks without any clades.
+fn check_clades(written: [Model], outgroup: Text?, named: Str, percent: Int, seed: u32) {
+  var arguments: Text = "-t {percent} {named.chars.map(name => "-s {name}").join(" ")}"
+  var trees = copy written
+  if outgroup is some(name) {
+    arguments.add(" --outgroup {name}")
+    trees = written.map(tree => tree.rooted_on(name))
+  }
+
+  input = write_trees(written, seed)
+  aside = read_report(run_command(arguments, input: input).stdout).specimens()
+  taxa = some_taxa(trees[0].leaves(), seed)
+  expected = named_diagram(taxa, trees, aside, percent)
+  expect read_report(run_with_clades(arguments, write_taxa(taxa), input).stdout) == expected
+}
+
+test "named clades match the model, and change no group, count, home or specimen" (
+  sample: Sample,
+  percent: Percent,
+  outgroup: u32?,
+  choice: u32,
+  seed: u32,
+) with scenarios {
+  outsider = outgroup.map(number => sample.one_species(number))
+  with_tool(
+    () => check_clades(sample.models(), outsider, sample.some_species(choice), percent, seed)
+  )
+}
+
+test "named clades match the model past 64 species or trees" with scenarios {
+  set_time_limit(120s)
+  (tree_count, species_count) = each((4, 65), (3, 131), (70, 10))
+  seed = u32(each(1, 2, 3))
+  trees = large_trees(seed, tree_count, u8(species_count))
+  with_tool(() => check_clades(trees, none, trees[0].leaves()[species_count - 1], 50, seed))
 }

@@ -1,5 +1,6 @@
 // A plain model of named clades, from the ticket's words. It shares no code with the program.
 import random
+import ./diagram { Diagram, Twig }
 import ./samples { Model, split_letters }
 
 // `outside` is empty if the definition has no ~.
@@ -53,4 +54,34 @@ pub fn Taxon.place(self, trees: [Model], aside: Str, percent: Int) -> (Text, Int
 
 pub fn Taxon.trees_with(self, specimen: Str, trees: [Model]) -> Int {
   trees.count(tree => @members(tree).has(specimen))
+}
+
+// Adds the clades to the diagram that these trees have without them, and changes nothing else.
+pub fn named_diagram(taxa: [Taxon], trees: [Model], aside: Str, percent: Int = 50) -> Diagram {
+  var diagram = Diagram.of(trees, aside, percent)
+  for taxon in taxa {
+    match taxon.place(trees, aside, percent) {
+      some((letters, count)) => add_name(edit diagram.tree, letters, "{taxon.name} ({count})")
+      none => diagram.unplaced.push(taxon.name)
+    }
+  }
+
+  for specimen in split_letters(aside) {
+    var lines = List<Text>()
+    counts = taxa.map(taxon => taxon.trees_with(specimen, trees))
+    for count in reverse 1..trees.size + 1 {
+      for at, taxon in taxa {
+        if counts[at] == count { lines.push("{taxon.name} in {count} of {trees.size}") }
+      }
+    }
+
+    diagram.specimen_clades[specimen] = if lines.is_empty() { ["none"] } else { lines }
+  }
+
+  diagram
+}
+
+fn add_name(edit twig: Twig, letters: Str, name: Str) {
+  if twig.letters() == letters { twig.clades.push(name) }
+  for edit branch in twig.branches { add_name(edit branch, letters, name) }
 }

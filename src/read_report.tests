@@ -7,20 +7,39 @@ pub fn read_report(report: Str) -> Diagram {
   tree = read_twig(sections[1][0], sections[1], edit at, "")
   if at != sections[1].size { panic("a line isn't joined to the tree") }
 
-  var homes = List<Text>()
+  var diagram = Diagram { tree, homes: [] }
   for section in sections[2..] {
-    specimens = section[0].trim_prefix("Possible homes of ").trim_suffix(":").replace(" and ", "")
-    for line in section[1..] {
-      [count, "of", _, ..] = line.words().list() else panic("this isn't a home")
-      homes.push("{specimens} {read_place(line.words().list()[3..].join(" "), tree)} {count}")
+    heading = section[0].trim_suffix(":")
+    if heading.strip_prefix("Not placed: ") is some(names) {
+      diagram.unplaced += names.split_text(", ").map(name => "{name}")
+    } else if heading.strip_prefix("Clades of ") is some(specimen) {
+      diagram.specimen_clades[specimen] = section[1..].map(line => read_clade(line.trim()))
+    } else {
+      specimens = heading.trim_prefix("Possible homes of ").replace(" and ", "")
+      for line in section[1..] {
+        [count, "of", _, ..] = line.words().list() else panic("this isn't a home")
+        place = read_place(line.words().list()[3..].join(" "), tree)
+        diagram.homes.push("{specimens} {place} {count}")
+      }
     }
   }
 
-  Diagram { tree, homes: homes.sorted() }
+  diagram.homes.sort()
+  diagram
+}
+
+fn read_clade(line: Str) -> Text {
+  (share, some(name)) = line.cut_text("  ") else return line
+  "{name} in {share}"
+}
+
+fn read_twig(line: Str, lines: [Str], edit at: Int, indent: Str) -> Twig {
+  parts = line.split_text(" = ").map(part => "{part}")
+  Twig { ..read_branches(parts[0], lines, edit at, indent), clades: parts[1..] }
 }
 
 // Reads the branches below a label, from line `at` on.
-fn read_twig(label: Str, lines: [Str], edit at: Int, indent: Str) -> Twig {
+fn read_branches(label: Str, lines: [Str], edit at: Int, indent: Str) -> Twig {
   inner = label.strip_prefix("[") else return Twig { label, branches: [] }
   var branches = List<Twig>()
   while lines[at].strip_prefix("{indent}├─ ") is some(next) {
@@ -46,6 +65,7 @@ pub fn read_place(description: Str, tree: Twig) -> Text {
     ["all", size, "species", "in", "the", "tree"] => (size, tree.letters())
     ["the", size, "species", "of", "the", "smallest", "group", "with", a, "and", b] =>
       (size, smallest_with(a, b, tree))
+    ["the", size, "drawn", "species", "of", name] => (size, first_named(name, tree))
     else => return "{attachment} {relatives.replace(" + ", "")}"
   }
 
@@ -59,5 +79,11 @@ fn smallest_with(a: Str, b: Str, tree: Twig) -> Text {
     if letters.contains(a) and letters.contains(b) { return smallest_with(a, b, branch) }
   }
 
+  if not tree.clades.is_empty() { panic("a home doesn't use its fork's name") }
   tree.letters()
+}
+
+fn first_named(name: Str, tree: Twig) -> Text {
+  if tree.clades.first() is some(first) and first.starts_with("{name} (") { return tree.letters() }
+  tree.branches.map(branch => first_named(name, branch)).join("")
 }
