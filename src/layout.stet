@@ -1,15 +1,19 @@
 // Decides where each part of the diagram goes, in pixels from its top left corner.
 import unicode
-import ./homes { Home }
-import ./ladder { Ladder }
+import ./homes { Home, Wanderer }
+import ./ladder { Ladder, NodeId }
 import ./summary { Summary }
 
 pub const name_font = 14
 pub const small_font = 11
+pub const clade_font = 12
 pub const name_gap = 7  // between a branch's tip and its name
 pub const marker_height = 16
 pub const card_padding = 10
 pub const card_line_height = 18
+pub const listing_line_height = 16
+pub const listing_gap = 6  // above a listing
+pub const listing_indent = 10
 const row_height = 28
 const marker_gap = 4
 const card_gap = 14
@@ -25,10 +29,14 @@ pub data Marker { wanderer: Size, home: Home, x: Int, y: Int }
 // name.
 pub data Card { top: Int, width: Int, height: Int }
 
+// A heading with clades below it.
+pub data Listing { heading: Text, items: List<Text> }
+
 pub data Layout {
   branches: List<Branch>,  // one for each of the ladder's nodes
   cards: List<Card>,       // one for each wanderer
   markers: List<Marker>,
+  footer_top: Int,  // where any unplaced clades are listed, clear of the dashed lines
   width: Int,
   height: Int,
 }
@@ -43,6 +51,35 @@ pub fn text_width(text: Str, font_size: Int) -> Int {
   })
 
   (tenths * font_size).ceil_div(10)
+}
+
+// A clade's name is hemmed in, so this allows for letters as wide as Æ and Ж too.
+pub fn clade_width(text: Str) -> Int {
+  text_width(text, clade_font) + text.char_list().count(c => c > '~') * clade_font / 4
+}
+
+fn Listing.width(self) -> Int {
+  max(clade_width(@heading), @items.map(item => listing_indent + clade_width(item)).max() else 0)
+}
+
+pub fn Listing.height(self) -> Int { listing_gap + (@items.size + 1) * listing_line_height }
+
+// What a card says below its caption.
+pub fn card_listings(summary: Summary, wanderer: Wanderer) -> List<Listing> {
+  if summary.clades is none { return [] }
+  wanderer.members.members().map(specimen => {
+    items = summary.clades_of(specimen)
+      .map(tally => "{tally.name} in {tally.count} of {summary.tree_count}")
+    Listing {
+      heading: "Clades of {summary.names[specimen]}:",
+      items: if items.is_empty() { ["none"] } else { items },
+    }
+  })
+}
+
+pub fn footer(summary: Summary) -> Listing? {
+  items = summary.unplaced_clades()
+  if items.is_empty() { none } else { Listing { heading: "Not placed:", items } }
 }
 
 // There's room for the largest possible count.
@@ -63,11 +100,19 @@ pub fn Layout.of(summary: Summary) -> Layout {
   var height = species.size * row_height
   for card in cards { height = max(height, card.top + card.height) }
 
+  var width = tips + name_gap + widest(species, name_font)
+  footer_top = height + row_height / 2
+  if footer(summary) is some(listing) {
+    width = max(width, listing.width())
+    height = footer_top + listing.height()
+  }
+
   Layout {
     markers: place_markers(residents, branches, marker_width(summary)),
     branches,
     cards,
-    width: tips + name_gap + widest(species, name_font),
+    footer_top,
+    width,
     height,
   }
 }
@@ -93,13 +138,14 @@ fn homes_by_node(summary: Summary) -> List<List<Resident>> {
   residents
 }
 
-// A branch is as long as its count and its markers need, and then the tips are lined up.
+// A branch is as long as its count, clades and markers need, and then the tips are lined up.
 fn place_branches(summary: Summary, residents: [List<Resident>], left: Int) -> List<Branch> {
   ladder = summary.ladder
   slot = marker_width(summary) + marker_gap
   var branches = heights(ladder).map(y => Branch { left, right: left, y }), tips = left
   for step in ladder.outline() {
-    right = branches[step.node].left + count_room(summary) + residents[step.node].size * slot
+    right =
+      branches[step.node].left + label_room(summary, step.node) + residents[step.node].size * slot
     branches[step.node].right = right
     for child in ladder.children[step.node] { branches[child].left = right }
     tips = max(tips, right)
@@ -133,6 +179,16 @@ pub fn count_indent(summary: Summary) -> Int { marker_width(summary).ceil_div(2)
 
 fn count_room(summary: Summary) -> Int { count_indent(summary) + marker_width(summary) }
 
+// Returns how far along a branch its clades' names begin, which is past any count.
+pub fn clade_indent(summary: Summary, node: NodeId) -> Int {
+  if summary.ladder.is_group(node) { count_room(summary) } else { count_indent(summary) }
+}
+
+fn label_room(summary: Summary, node: NodeId) -> Int {
+  label = summary.clade_label(node) else return count_room(summary)
+  clade_indent(summary, node) + clade_width(label) + marker_gap
+}
+
 fn place_markers(residents: [List<Resident>], branches: [Branch], width: Int) -> List<Marker> {
   var markers = List<Marker>()
   for node, here in residents {
@@ -150,14 +206,21 @@ fn place_markers(residents: [List<Resident>], branches: [Branch], width: Int) ->
 fn widest_card(summary: Summary) -> Int {
   names = summary.wanderers.flat_map(wanderer => summary.names_in(wanderer.members))
   captions = summary.wanderers.map(wanderer => wanderer.caption())
-  max(widest(names, name_font), widest(captions, small_font)) + 2 * card_padding
+  var width = max(widest(names, name_font), widest(captions, small_font))
+  for listing in summary.wanderers.flat_map(wanderer => card_listings(summary, wanderer)) {
+    width = max(width, listing.width())
+  }
+
+  width + 2 * card_padding
 }
 
 // Each card is a little below the average of its homes, or lower if another card is there, so that
 // its lines tend to slant across the branches.
 fn place_cards(summary: Summary, branches: [Branch], width: Int) -> List<Card> {
   var cards = summary.wanderers.map(wanderer => {
-    height = (wanderer.members.count() + 1) * card_line_height + card_padding
+    height = (wanderer.members.count() + 1) * card_line_height
+      + card_padding
+      + card_listings(summary, wanderer).sum(listing => listing.height())
     middle =
       wanderer.homes.sum(home => branches[home.place.node].y * home.count) / summary.tree_count
     Card { top: middle + 2 * row_height - height / 2, width, height }

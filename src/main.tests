@@ -742,6 +742,8 @@ fn check_clades(written: [Model], outgroup: Text?, named: Str, percent: Int, see
   taxa = some_taxa(trees[0].leaves(), seed)
   expected = named_diagram(taxa, trees, aside, percent)
   expect read_report(run_with_clades(arguments, write_taxa(taxa), input).stdout) == expected
+  expect read_picture(run_with_clades("{arguments} --svg", write_taxa(taxa), input).stdout)
+    == expected
 }
 
 test "named clades match the model, and change no group, count, home or specimen" (

@@ -1,8 +1,8 @@
 // Draws a summary as an SVG image. It uses no stylesheet, which some drawing programs would drop.
 import markup
 import ./layout {
-  Branch, Layout, card_line_height, card_padding, marker_height, name_font, name_gap, small_font,
-  text_width,
+  Branch, Layout, Listing, card_line_height, card_padding, clade_font, listing_gap, listing_indent,
+  listing_line_height, marker_height, name_font, name_gap, small_font, text_width,
 }
 import ./summary { Summary }
 
@@ -40,7 +40,7 @@ pub fn draw(summary: Summary) -> Text {
     {tree_lines(summary, placed.branches)}
     {tree_labels(summary, placed.branches)}
     {markers(summary, placed)}
-    {cards(summary, placed)}
+    {cards(summary, placed)}{clade_layers(summary, placed)}
     </g>
     </svg>
 
@@ -58,6 +58,25 @@ fn legend(summary: Summary, placed: Layout) -> List<Text> {
 
   if placed.markers.any(marker => marker.home.place.attachment is :within) {
     notes.push("A hollow badge means somewhere inside that fork, but on no branch that's drawn.")
+  }
+
+  if summary.clades is none { return notes }
+  if any node in 0..placed.branches.size { summary.clade_label(node) is not none } {
+    notes.push(
+      "A clade is named above its branch. In brackets is how many trees give it just the species of that branch."
+    )
+  }
+
+  if not summary.unplaced_clades().is_empty() {
+    notes.push(
+      "A clade is not placed if too few trees give it the drawn species of any one branch."
+    )
+  }
+
+  if not placed.cards.is_empty() {
+    notes.push(
+      "In a specimen's box, a clade's number is how many trees put the specimen in that clade."
+    )
   }
 
   notes
@@ -198,6 +217,62 @@ fn cards(summary: Summary, placed: Layout) -> Html {
     <g id="specimens" font-size="{name_font}" font-style="italic" fill="{paper}">
     {parts}</g>
     """
+}
+
+fn clade_layers(summary: Summary, placed: Layout) -> Html {
+  if summary.clades is none { return "" }
+
+  unplaced: Html =
+    layout.footer(summary).map(listing => list(0, placed.footer_top, listing)) else ""
+  """
+
+    <g id="clades" font-size="{clade_font}" fill="{ink}">
+    {clade_labels(summary, placed.branches)}</g>
+    <g id="specimen-clades" font-size="{clade_font}" fill="{paper}">
+    {card_lists(summary, placed)}</g>
+    <g id="unplaced" font-size="{clade_font}" fill="{ink}">
+    {unplaced}</g>
+    """
+}
+
+// Like a count, each label is on a patch of paper.
+fn clade_labels(summary: Summary, branches: [Branch]) -> List<Html> {
+  var labels = List<Html>()
+  for node, branch in branches {
+    text = summary.clade_label(node) else continue
+    (x, baseline) = (branch.left + layout.clade_indent(summary, node), branch.y - 5)
+    labels.push("""
+      <rect x="{x - 1}" y="{baseline - 11}" width="{layout.clade_width(text)}" height="14"
+        fill="{paper}"/>
+      {label(x, baseline, text)}
+      """)
+  }
+
+  labels
+}
+
+fn card_lists(summary: Summary, placed: Layout) -> List<Html> {
+  var lists = List<Html>()
+  for index, wanderer in summary.wanderers {
+    var top = placed.cards[index].top + (wanderer.members.count() + 1) * card_line_height
+    for listing in layout.card_listings(summary, wanderer) {
+      lists.push(list(card_padding, top, listing))
+      top += listing.height()
+    }
+  }
+
+  lists
+}
+
+fn list(x: Int, top: Int, listing: Listing) -> Html {
+  var baseline = top + listing_gap + listing_line_height
+  var lines: List<Html> = [label(x, baseline, listing.heading)]
+  for item in listing.items {
+    baseline += listing_line_height
+    lines.push(label(x + listing_indent, baseline, item))
+  }
+
+  "{lines}"
 }
 
 fn label(x: Int, baseline: Int, text: Str) -> Html {

@@ -1,6 +1,8 @@
+import ./definitions
 import ./diagram { Diagram }
-import ./read_picture { clipped_names, read_picture }
-import ./samples { Sample, forest_of, group_of }
+import ./naming { Taxon, some_taxa, write_taxa }
+import ./read_picture { clipped_names, read_picture, unreadable_texts }
+import ./samples { Sample, forest_of, group_of, split_letters }
 
 fn drawn(text: Str, specimens: Str = "") -> Text {
   trees = forest_of(text)
@@ -60,4 +62,59 @@ test "a commoner home has a heavier line" {
   dashes = layer(drawn("((A,X),B);((A,X),B);(A,(B,X));", "X"), "dashes")
   widths = dashes.split_text("stroke-width=\"").filter_map(rest => rest.cut('"').0.to_float())
   expect widths.size == 2 and widths[0] > widths[1]
+}
+
+fn drawn_with_clades(clades: Str, text: Str, specimens: Str = "") -> Text {
+  trees = forest_of(text)
+  defined = definitions.read_all("clades", clades, trees.names)
+  draw(Summary.of(trees, 50, group_of(trees, specimens), defined))
+}
+
+test "the picture has the placed names, the others, and each specimen's clades" {
+  image = drawn_with_clades(
+    "<x> = A, X\nR&D = X ~ A, C\nz = A ~ B",
+    "(Z,((((A,X),Y),B),(C,D)));".repeat(2) + "(Z,((A,B),((C,(X,Y)),D)));",
+    "XYZ",
+  )
+  expect texts(image, "clades") == ["&lt;x&gt; (2) = z (3)"]
+  expect texts(image, "unplaced") == ["Not placed:", "R&amp;D"]
+  expect texts(image, "specimen-clades") == [
+    "Clades of X:",
+    "&lt;x&gt; in 3 of 3",
+    "R&amp;D in 3 of 3",
+    "z in 2 of 3",
+    "Clades of Y:",
+    "z in 2 of 3",
+    "&lt;x&gt; in 1 of 3",
+    "R&amp;D in 1 of 3",
+    "Clades of Z:",
+    "none",
+  ]
+}
+
+test "the key explains what the picture shows of clades" {
+  (is_placed, specimens) = (each(true, false), each("", "X"))
+  image = drawn_with_clades(
+    if is_placed { "x = A, B" } else { "x = A, C ~ B" },
+    "(((A,X),B),C);",
+    specimens,
+  )
+  expect image.contains("how many trees give it just the species of that branch") == is_placed
+  expect image.contains("A clade is not placed if") == not is_placed
+  expect image.contains("how many trees put the specimen in that clade") == (specimens == "X")
+}
+
+test "clades' names are never crossed, overlapped or cut off" (
+  sample: Sample,
+  choice: u32,
+  seed: u32,
+) {
+  // There's a name on every fork, and some that share a branch, are on a tip or aren't placed.
+  tree = sample.models()[0]
+  taxa = some_taxa(tree.leaves(), seed)
+    + tree.groups().map(name => Taxon { name, inside: split_letters(name), outside: [] })
+  padding = each("", "n", "W", "Æ", "龙").repeat(120)
+  clades = write_taxa(taxa.map(taxon => Taxon { ..taxon, name: "{taxon.name}{padding}" }))
+  expect unreadable_texts(drawn_with_clades(clades, sample.written(), sample.some_species(choice)))
+    == []
 }

@@ -36,7 +36,7 @@ fn only<T: Copy>(found: [T]) -> T {
 }
 
 // A horizontal line, and the top and bottom of the upright line at its right end.
-type Line { left: Int, right: Int, y: Int, fork: (Int, Int)? }
+type Line { left: Int, right: Int, y: Int, fork: (Int, Int)?, clades: List<Text> = [] }
 
 fn Line.of(path: Element) -> Line {
   match path.numbers("d") {
@@ -58,6 +58,10 @@ fn Line.leads_to(self, other: Line) -> Bool {
 // A name stands just past a tip, and a count just above its branch.
 fn Line.is_labeled_at(self, x: Int, baseline: Int) -> Bool {
   if @fork is none { return 0 < x - @right <= 10 and 0 < baseline - @y <= 7 }
+  @is_just_below(x, baseline)
+}
+
+fn Line.is_just_below(self, x: Int, baseline: Int) -> Bool {
   @left < x < @right and 0 < @y - baseline <= 7
 }
 
@@ -70,11 +74,19 @@ fn twig(line: Line, lines: [Line], labels: Map<Line, Text>) -> Twig {
   Twig {
     label: labels.get(line) else "",
     branches: branches.map(branch => twig(branch, lines, labels)),
+    clades: line.clades,
   }
 }
 
 pub fn read_picture(image: Str) -> Diagram {
-  lines = elements(image, "branches", "path").map(path => Line.of(path))
+  var lines = elements(image, "branches", "path").map(path => Line.of(path))
+  for label in clade_texts(image, "clades") {
+    (x, baseline) = (label.number("x"), label.number("y"))
+    edit line = lines.first_where(line => line.is_just_below(x, baseline))
+      else panic("a clade's name is on no branch")
+    line.clades += label.text.split_text(" = ").map(name => "{name}")
+  }
+
   var labels = Map<Line, Text>()
   for label in elements(image, "species", "text") + elements(image, "counts", "text") {
     (x, baseline) = (label.number("x"), label.number("y"))
@@ -105,7 +117,128 @@ pub fn read_picture(image: Str) -> Diagram {
     homes.push("{home} {only(texts_on(badge, image, "homes"))}")
   }
 
-  Diagram { tree, homes: homes.sorted() }
+  unplaced = read_lists(clade_texts(image, "unplaced").map(text => text.text))
+  Diagram {
+    tree,
+    homes: homes.sorted(),
+    unplaced: unplaced.get("Not placed") else [],
+    specimen_clades: specimen_clades(image),
+  }
+}
+
+// These layers are only there with --clades.
+fn clade_texts(image: Str, layer: Str) -> List<Element> {
+  if not image.contains("<g id=\"clades\"") { return [] }
+  elements(image, layer, "text").sorted_by(text => text.number("y"))
+}
+
+// Returns the lines below each heading.
+fn read_lists(lines: [Text]) -> Map<Text, List<Text>> {
+  var lists = Map<Text, List<Text>>(), heading = ""
+  for line in lines {
+    match line.strip_suffix(":") {
+      some(next) => heading = next
+      none => lists.get_or_insert(heading, []).push(line)
+    }
+  }
+
+  lists
+}
+
+fn specimen_clades(image: Str) -> Map<Text, List<Text>> {
+  texts = clade_texts(image, "specimen-clades")
+  var clades = Map<Text, List<Text>>()
+  for card in elements(image, "specimens", "rect") {
+    lines = texts.filter(text => card.covers(text.number("x"), text.number("y")))
+    for heading, items in read_lists(lines.map(line => line.text)) {
+      specimen = heading.trim_prefix("Clades of ")
+      if not texts_on(card, image, "specimens").has(specimen) {
+        panic("a list is in the wrong box")
+      }
+
+      clades[specimen] = items
+    }
+  }
+
+  clades
+}
+
+type Area { left: Int, top: Int, right: Int, bottom: Int }
+
+fn Area.meets(self, other: Area) -> Bool {
+  @left < other.right and other.left < @right and @top < other.bottom and other.top < @bottom
+}
+
+fn Area.holds(self, other: Area) -> Bool {
+  @left <= other.left and other.right <= @right and @top <= other.top and other.bottom <= @bottom
+}
+
+fn Element.area(self) -> Area {
+  (left, top) = (@number("x"), @number("y"))
+  Area { left, top, right: left + @number("width"), bottom: top + @number("height") }
+}
+
+// These are Helvetica's widths, or a little more, for the characters that the tests use.
+fn Element.text_area(self, layer_font_size: Int) -> Area {
+  font_size = @numbers("font-size").first() else layer_font_size
+  hundredths = @text.char_list().sum(c => match c {
+    ' ' | '(' | ')' | ':' => 34
+    'm' | 'w' => 84
+    'a'..='z' | '0'..='9' | '=' => 59
+    'A'..='L' | 'N' => 78
+    else => 100
+  })
+
+  (left, baseline) = (@number("x"), @number("y"))
+  Area {
+    left,
+    top: baseline - font_size,
+    right: left + (hundredths * font_size).ceil_div(100),
+    bottom: baseline + font_size / 4,
+  }
+}
+
+fn Line.areas(self) -> List<Area> {
+  (top, bottom) = @fork else (@y, @y)
+  [
+    Area { left: @left - 1, top: @y - 1, right: @right + 1, bottom: @y + 1 },
+    Area { left: @right - 1, top, right: @right + 1, bottom },
+  ]
+}
+
+// Lists the texts that touch another, a badge or a branch, or run out of their box or the picture.
+pub fn unreadable_texts(image: Str) -> List<Text> {
+  var texts = List<(Text, Area)>()
+  for layer in ["species", "counts", "specimens", "clades", "specimen-clades", "unplaced"] {
+    tag = image.cut_text("<g id=\"{layer}\"").1 else panic("the image lacks a layer")
+    font_size = Element { tag, text: "" }.number("font-size")
+    texts += elements(image, layer, "text").map(text => (text.text, text.text_area(font_size)))
+  }
+
+  page = page_area(image)
+  cards = elements(image, "specimens", "rect").map(card => card.area())
+  obstacles = elements(image, "homes", "rect").map(badge => badge.area())
+    + elements(image, "branches", "path").flat_map(path => Line.of(path).areas())
+  texts
+    .filter(
+      ((_, area)) => not page.holds(area)
+        or texts.count(other => other.1.meets(area)) > 1
+        or obstacles.any(obstacle => obstacle.meets(area))
+        or cards.any(card => card.meets(area) and not card.holds(area))
+    )
+    .map(text => text.0)
+}
+
+// The picture's edges, in the tree's coordinates.
+fn page_area(image: Str) -> Area {
+  view = Element { tag: image.cut('>').0, text: "" }.numbers("viewBox")
+  shift = image.cut_text("translate(0 ").1?.cut(')').0.to_int() else panic("the tree isn't shifted")
+  Area {
+    left: view[0],
+    top: view[1] - shift,
+    right: view[0] + view[2],
+    bottom: view[1] + view[3] - shift,
+  }
 }
 
 fn read_tooltip(tooltip: Str, tree: Twig) -> Text {
@@ -115,12 +248,11 @@ fn read_tooltip(tooltip: Str, tree: Twig) -> Text {
 
 // Lists the species' and specimens' names that would be cut off, if each letter were this wide.
 pub fn clipped_names(image: Str, letter_width: Int) -> List<Text> {
-  view = Element { tag: image.cut('>').0, text: "" }.numbers("viewBox")
-  shift = image.cut_text("translate(0 ").1?.cut(')').0.to_int() else panic("the tree isn't shifted")
+  page = page_area(image)
   (elements(image, "species", "text") + elements(image, "specimens", "text"))
     .filter(
-      name => name.number("x") + name.text.char_count() * letter_width > view[0] + view[2]
-        or name.number("y") + shift > view[1] + view[3]
+      name => name.number("x") + name.text.char_count() * letter_width > page.right
+        or name.number("y") > page.bottom
     )
     .map(name => name.text)
 }
