@@ -23,3 +23,18 @@ grep -qx '   250 of 1000  beside S270' report
 
 "$PROGRAM" trees -o tree.svg
 test "$(sed -n '/<g id="dashes"/,/<\/g>/p' tree.svg | grep -c '<path')" = 20
+
+# Each fork gets a name of each kind, and the tip S0 and the root get one.
+awk 'BEGIN {
+  for (s = 1; s < 300; s++) print "Node" s " = S0, S" s "\nStem" s " = S0 ~ S" s
+}' > clades
+
+"$PROGRAM" trees --clades clades > named
+sed -e 's/ = .*//' -e '/^Clades of/,/^$/d' named | sed '$d' | cmp - report
+test "$(grep -c '\[1000\] = Node[0-9]* (1000) = Stem[0-9]* (1000)$' named)" = 298
+sed -n '/^Clades of X0:/,/^$/p' named > listed
+grep -qx '   750 of 1000  Stem270' listed
+grep -qx '  1000 of 1000  Node270' listed
+
+"$PROGRAM" trees --clades clades -o named.svg
+test "$(sed -n '/<g id="clades"/,/<\/g>/p' named.svg | grep -c '<text')" = 300
