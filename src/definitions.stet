@@ -7,7 +7,12 @@ import ./newick
 
 // With no `outside`, the clade is the smallest branch that holds all of `inside`. Otherwise it's
 // the largest that holds all of `inside` and none of `outside`.
-pub data Definition { name: Text, inside: Group, outside: Group? } where inside.count() > 0
+pub type Definition {
+  pub readonly name: Text,
+  pub readonly inside: Group,
+  pub readonly outside: Group?,
+}
+  claim @inside.has_some()
 
 // A `line` is counted from 1.
 pub data Mistake { file_name: Text, line: Int, message: Text }
@@ -48,6 +53,8 @@ fn read_line(edit by_name: Map<Text, Definition>, line: Str, species_names: [Tex
 
 // Reads one or more species, and adds them to those that the definition has `listed` so far.
 fn read_species(edit input: Scanner, edit listed: Set<Species>, species_names: [Text]) -> Group {
+  claim if succeeds { result.has_some() }
+
   var members = List<Species>()
   loop {
     name = read_name(edit input, "a species' name")

@@ -97,6 +97,8 @@ pub fn Group.has_all(self, other: Group) -> Bool {
 }
 
 pub fn Group.has_any(self, other: Group) -> Bool {
+  claim result == @overlaps(other) by { words_decide_overlap(self, other) }
+
   any at, word in other.words { (word & @word(at)) != 0 }
 }
 

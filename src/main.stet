@@ -76,6 +76,16 @@ fn run(options: Options) {
       }
   }
 
+  // The clades are those that were read from the file that was asked for.
+  claim before Summary.of(counted, _, _, given) {
+    match options.clades {
+      none => given is none
+      some(asked) => any read_clades(file, names) returned read {
+        identical(file, asked) and names == counted.names and given == read
+      }
+    }
+  }
+
   claim before report.write(shown) {
     any Summary.of(_, _, _) returned made { identical(shown, made) }
   }

@@ -72,6 +72,27 @@ pub fn Summary.of(
     }
   }
 
+  // There's a clade for each definition, in the same order.
+  claim (result.clades is none) == (defined is none)
+  claim if defined is some(all) and result.clades is some(found) {
+    found.size == all.size and every at, clade in found {
+      clade.name == all[at].name
+        and clades.is_rightly_placed(
+          clade.placement,
+          all[at],
+          trees,
+          threshold,
+          aside,
+          result.ladder,
+        )
+        and every specimen: Species {
+          if aside.has(specimen) {
+            clade.specimen_counts.get(specimen) == clades.trees_putting(specimen, all[at], trees)
+          }
+        }
+    }
+  }
+
   rest = trees.without(aside)
   ladder = Ladder.of(rest, threshold)
   prove every group: Group {
@@ -112,6 +133,17 @@ pub fn Summary.names_in(self, group: Group) -> List<Text> {
 }
 
 fn Summary.clades_at(self, node: NodeId) -> List<Tally> {
+  claim if @clades is some(named) {
+    every tally: Tally {
+      result.has(tally) == any clade in named {
+        clade.name == tally.name
+          and clade.placement is some(at)
+          and at.node == node
+          and at.count == tally.count
+      }
+    }
+  }
+
   all = @clades else return []
   all.filter_map(clade => if clade.placement is some(placement) and placement.node == node {
     Tally { name: clade.name, count: placement.count }
@@ -127,12 +159,27 @@ pub fn Summary.clade_label(self, node: NodeId) -> Text? {
 }
 
 pub fn Summary.unplaced_clades(self) -> List<Text> {
+  claim if @clades is some(named) {
+    every name: Text {
+      result.has(name) == any clade in named { clade.name == name and clade.placement is none }
+    }
+  }
+
   all = @clades else return []
   all.filter_map(clade => if clade.placement is none { clade.name } else { none })
 }
 
 // Lists the clades that hold the specimen in any tree. The commonest is first.
 pub fn Summary.clades_of(self, specimen: Species) -> List<Tally> {
+  claim if @clades is some(named) {
+    every tally: Tally {
+      result.has(tally)
+        == (tally.count > 0 and any clade in named {
+          clade.name == tally.name and clade.specimen_counts.get(specimen) == tally.count
+        })
+    }
+  }
+
   all = @clades else return []
   var tallies = List<Tally>()
   for clade in all {

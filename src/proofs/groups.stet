@@ -43,6 +43,18 @@ proof fn words_decide_holding(whole: Group, part: Group) {
   }
 }
 
+proof fn words_decide_overlap(a: Group, b: Group) {
+  claim a.overlaps(b) == any at, word in b.words { (word & a.word(at)) != 0 }
+
+  prove every at, word in b.words {
+    if (word & a.word(at)) != 0 { a.overlaps(b) }
+  } by {
+    bit = (word & a.word(at)).trailing_zeros()
+    end_bits(word & a.word(at))
+    prove a.has(at * 64 + bit) and b.has(at * 64 + bit)
+  }
+}
+
 proof fn fewer_bits(whole: u64, part: u64) {
   require (part & ~whole) == 0
   claim part == whole or part.count_ones() < whole.count_ones()
