@@ -213,11 +213,7 @@ fn count_rests(branches: [Group?], aside: Group) -> Map<Group, Int> {
   claim every rest: Group { (result.get(rest) else 0) == leaving(branches, rest, aside) }
 
   var counts = Map<Group, Int>()
-  for done, branch in branches {
-    invariant every rest: Group {
-      (counts.get(rest) else 0) == leaving(branches[..done], rest, aside)
-    }
-
+  for branch in branches {
     if branch is some(members) { counts.increment(members.without(aside)) }
   }
 
