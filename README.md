@@ -6,6 +6,7 @@
     tmp/fossil-tree examples/theropods.nex -o tmp/theropods.svg    # the picture
     tmp/fossil-tree examples/theropods.nex                         # the same, as text
     tmp/fossil-tree examples/theropods.nex -t 90 -s New_quarry_specimen --no-search
+    tmp/fossil-tree examples/theropods.nex --clades examples/theropod-clades.txt
     echo '(((A,X),B),(C,D)); ((A,B),((C,X),D));' | tmp/fossil-tree
 
 It reads Newick or NEXUS, from a file or standard input. The example's trees are made up.
@@ -18,10 +19,51 @@ It reads Newick or NEXUS, from a file or standard input. The example's trees are
 | `-s`, `--specimen NAME` | Show this species apart with its homes, even if it's stable. May be repeated. |
 | `--no-search` | Leave in the tree every species that wasn't named. |
 | `--outgroup NAME` | Root every tree on this species. Use it for unrooted trees, since each tree otherwise keeps the root that it was written with. |
+| `--clades FILE` | Name the clades that this file defines, and count how many trees put each specimen in them. |
 
 A group's number counts the trees that have it once the specimens shown apart are cut out. A solid badge counts the trees that attach a specimen to that branch. A hollow one counts those that put it somewhere inside that fork, on no branch that's drawn.
 
-It exits with 1 for a mistake in the trees or a name that they lack, and with 2 for a wrong option, a refused `--out`, or a file that it can't read or save.
+It exits with 1 for a mistake in the trees or the clades, or a name that they lack, and with 2 for a wrong option, a refused `--out`, or a file that it can't read or save.
+
+## Named clades
+
+`--clades` reads one definition from each line. These are in examples/theropod-clades.txt:
+
+    Coelurosauria = Tyrannosaurus, Archaeopteryx ~ Allosaurus
+    Tyrannosauroidea = Tyrannosaurus ~ Gallimimus, Velociraptor
+    Tyrannosauridae = Tyrannosaurus, Albertosaurus
+    Spinosauridae = Spinosaurus, Baryonyx
+    Dromaeosauridae = Velociraptor ~ Troodon, Archaeopteryx
+    Deinonychosauria = Deinonychus, Troodon ~ Archaeopteryx
+
+Without `~`, a clade is the smallest branch that holds all the listed species. With it, it's the largest branch that holds all those before `~` and none after, and a tree may lack it. A single species and the whole tree count as branches. Clades are found in each tree after any rooting by `--outgroup`, with every species in, so a definition may use a specimen that's shown apart.
+
+Blank lines and lines that begin with `#` are skipped. Spaces around names are ignored, and an underscore is a space. A name may be in single quotes, as in Newick, and must be if it holds `=`, `,` or `~`. Each definition needs its own name and at least two species, with none twice. A mistake is reported with its line, and gives no result.
+
+Here are some parts of the example's report:
+
+    └─ [200] = Coelurosauria (188)
+       ├─ [200] = Tyrannosauroidea (177)
+       │  ├─ Guanlong
+       │  └─ [200] = Tyrannosauridae (200)
+
+    Not placed: Deinonychosauria
+
+    Possible homes of New quarry specimen:
+       84 of 200  beside Guanlong
+       61 of 200  beside Deinonychus + Microraptor + Velociraptor
+       44 of 200  beside Troodon
+       11 of 200  beside Compsognathus
+
+    Clades of New quarry specimen:
+      200 of 200  Coelurosauria
+       85 of 200  Tyrannosauroidea
+       61 of 200  Dromaeosauridae
+       40 of 200  Deinonychosauria
+
+A name goes on a branch if enough trees to draw a group give the clade just that branch's species, once the specimens shown apart are cut out. The number in brackets counts those trees, so it can be below the group's own. Any other name is listed as not placed. A home at a named fork of more than three species, other than the root, reads "the 4 drawn species of Tyrannosauroidea".
+
+A specimen's clades are counted in each tree, whether they're placed or not. So the new specimen is a tyrannosauroid in 85 of 200 trees, which no sum of its homes gives. The picture shows the same names and numbers.
 
 ## Roots
 
@@ -40,10 +82,11 @@ Many programs write unrooted trees with no mark and three branches at the first 
 - TNT's own format isn't read. Save its trees as Newick or NEXUS.
 - Names aren't read from a NEXUS DATA matrix. Numbered species need a TAXA block or TRANSLATE in their file to be shown by name, and are otherwise shown as numbers.
 - The search is meant for hundreds of trees, or a few thousand. On four cores, 500 trees of 200 species took a tenth of a second, and 1,000 noisy trees of 1,000 species took 14 to 22 seconds. The search costs the most when trees disagree, and its memory then grows with the square of their number: 20,000 noisy trees of 100 species took 3.4 GB. `--no-search` skips it.
+- Naming takes time in proportion to the trees, species and clades multiplied together. On 1,000 trees, 598 clades of 305 species added 2 seconds, and 999 clades of 1,000 species added 18.
 
 ## What's proved
 
-The proofs start from the names and pairs of parentheses that were read from each tree, and end at the tree and homes that are handed over to be printed or drawn. They hold for any number of species and trees, and any choice of specimens to show apart. They're about the runs that give a result: that valid trees are accepted, and that the program doesn't crash, are only tested.
+The proofs start from the names and pairs of parentheses that were read from each tree, and end at the tree, homes and clades that are handed over to be printed or drawn. They hold for any number of species and trees, any choice of specimens to show apart, and any clades or none. They're about the runs that give a result: that valid trees are accepted, and that the program doesn't crash, are only tested.
 
 - **The trees.** Every tree that was read is counted, and has each species once. Its groups are just those that its parentheses enclose. With an outgroup, they're just the sides of its branches that face away from the outgroup. A tree that was read as unrooted is never counted without an outgroup.
 - **The names that you type.** The outgroup is the species that you named. Each specimen that you name is shown apart, and with `--no-search` no other is.
@@ -51,6 +94,8 @@ The proofs start from the names and pairs of parentheses that were read from eac
 - **The forks.** The consensus has no forks but its root and those groups, and none twice. Each has two or more branches, and each of its species goes to exactly one of them. Any two of the groups stand together in at least one of the trees, with the specimens cut out.
 - **The species.** Each is at exactly one tip or in exactly one specimen's box, and never both. The list that the text is printed from has each tip and fork once.
 - **The homes.** Each tree gives a specimen exactly one home, at the smallest tip or fork that holds its closest relatives in that tree. It's "beside" them only if they're a branch both there and in the consensus. Each home's count is exact and above zero, and the counts add up to the number of trees.
+- **The clades' names.** Each definition that was read is placed on a tip, fork or root just if enough trees give it that branch's species, and so on one at most. Its count is exact. The rest are just those in the list of names that aren't placed.
+- **A specimen's clades** are just those that hold it in some tree. Each count is exactly how many trees put it there with every species in, so neither the threshold nor the other specimens can change it.
 - **Order.** Groups with the same species count as the same group, and the order of the trees changes no group's count.
 - **The search** is given the threshold that you asked for, and doesn't run with `--no-search`. It takes out fewer than half of the species that it's given, though the helper that counts a set's species for this limit is only tested to be exact.
 - **The warning** of doubtful roots comes only without `--outgroup`, and only after the result has been printed or saved. It's given the exact number of trees that were read as neither rooted nor unrooted, and have three or more branches at their first fork.
@@ -60,9 +105,11 @@ One thing is proved of a refusal: a run that refuses `--out` creates no file and
 ## What's only tested
 
 - **Reading the file:** Newick and NEXUS, by examples, with damaged input and on generated trees. That includes what the marks and PROPERTIES say of each tree's root, and the names that NEXUS's numbers stand for. One NEXUS file is tried with a slip at every place, and is always refused or read with all its trees. All that's proved of it is that the pairs of parentheses never cross.
+- **Reading the clades,** by examples of each mistake, with damaged input and on generated definitions.
+- **Showing the clades.** On generated trees and definitions, the text and the SVG are read back and compared with a plain model. That covers the order of the names, their use in homes, and that naming changes no choice of specimens. With long names on every fork, no text touches other text, a badge or a branch, or is cut off, going by Helvetica's widths.
 - **Which specimens the search finds,** and that it finds any. Against a plain model, at thresholds from 50 to 100: putting back any one that it found lowers the total of the groups' counts, and taking out one more doesn't raise it, while those that are out remain a minority. The search doesn't try every combination, so a better one may exist.
 - **The text and the picture.** The command is run on generated trees, with and without named specimens and an outgroup, and on a few with up to 131 species or 70 trees. Its text and its SVG are read back and compared with the model's ladder, counts, boxes and homes. The SVG is read by position, so a name, count, badge or dashed line on the wrong branch is caught. No test renders it, and the width of its text is an estimate.
 - **On generated trees:** that no branches cross, that no badges or boxes overlap, that no name is cut off, that the warning is printed when it's due and changes neither the result nor the exit code, and that reordering branches or trees leaves the output the same to the byte.
-- **By examples:** the wording, the error messages and exit codes, that `--out` spares the trees and refuses just the listed endings, and that a file is saved whole or not at all. A script runs the built program on 1,000 trees of 305 species.
+- **By examples:** the wording, the error messages and exit codes, that `--out` spares the trees and the clades, and refuses just the listed endings, and that a file is saved whole or not at all. A script runs the built program on 1,000 trees of 305 species.
 
 Checked on every run: at least one species stays in the tree.

@@ -766,3 +766,16 @@ test "named clades match the model past 64 species or trees" with scenarios {
   trees = large_trees(seed, tree_count, u8(species_count))
   with_tool(() => check_clades(trees, none, trees[0].leaves()[species_count - 1], 50, seed))
 }
+
+const theropods: [u8] = embed "../examples/theropods.nex"
+const theropod_clades: [u8] = embed "../examples/theropod-clades.txt"
+
+test "the example's new specimen is a tyrannosauroid in 85 of 200 trees" with scenarios {
+  with_tool(() => {
+    write_file("trees", theropods)
+    write_file("clades", theropod_clades)
+    printed = run_command("trees --clades clades").stdout
+    expect printed.contains("\n   85 of 200  Tyrannosauroidea\n")
+    expect printed.contains("\nNot placed: Deinonychosauria\n")
+  })
+}
