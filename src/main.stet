@@ -31,6 +31,7 @@ Options is cli.Cli {
   out as "-o --out",
   threshold as "-t --threshold PERCENT",
   outgroup as "--outgroup NAME",
+  clades as "--clades FILE",
   specimens as "-s --specimen NAME"
 }
 
