@@ -1,7 +1,7 @@
 # Notes
 
 ## Open questions
-None.
+- Should `--keep` override rule 7? Its ticket says that the other specimens that the search finds are shown apart as usual. But once a kept species is in, leaving one of them out may gain nothing, as when the two jump together. The ticket doesn't name rule 7, so the rule stands, and such a specimen goes back in the tree. `--specimen` still shows it apart.
 
 ## Rules that must always hold
 1. A group is drawn only if more than half the trees have it and it meets my threshold, and every such group is drawn.
@@ -17,9 +17,14 @@ None.
 11. A specimen's count for a clade is exactly how many trees put it there, whatever the threshold and whichever others are shown apart.
 12. Every clade's name is either on the one branch that enough trees give it, or listed as not placed.
 13. Naming clades changes no group, count, home or choice of specimens.
+14. A species that I keep is always in the tree, and never shown apart.
+15. If none of the species that I keep would have been shown apart, the result is just as it is without `--keep`.
+16. No other species leaves the tree in a kept one's place.
 
 ## Other rules
 - Named specimens are cut out first. The search then takes out fewer than half of the species that remain.
+- The search runs as if nothing were kept. If it finds a kept species, the others that it found go back one at a time, in byte order, unless that would blur the result. One that went back comes out again if it then blurs the result.
+- A name that the trees lack is reported before a species that's given to both `--keep` and `--specimen`. Among several such mistakes in `--keep`, the first in byte order is reported.
 - At least one species has to stay in the tree.
 - Specimens that have the same home in every tree share one box. How they're related to each other isn't shown.
 - At a fork, the branch with fewer species goes on top. Ties go by their first names, in byte order.
