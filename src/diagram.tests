@@ -108,6 +108,40 @@ pub fn search_faults(trees: [Model], named: Str, aside: Str, percent: Int) -> Li
   faults
 }
 
+// Lists what's wrong with taking out those that are `aside` when some species are `kept`. `usual`
+// is those that are out when none is.
+pub fn keeping_faults(
+  trees: [Model],
+  named: Str,
+  kept: Str,
+  usual: Str,
+  aside: Str,
+  percent: Int,
+) -> List<Text> {
+  others = split_letters(usual).filter(name => not kept.contains(name)).join("")
+  found = split_letters(others).filter(name => not named.contains(name))
+  var faults = List<Text>()
+  if not holds(aside, named) { faults.push("a named specimen is in the tree") }
+  if split_letters(kept).any(name => aside.contains(name)) { faults.push("a kept species is out") }
+  if not holds(usual, aside) { faults.push("another species left the tree") }
+  if aside != others and found.all(name => blurs(trees, name, others, percent)) {
+    faults.push("the others aren't out as usual")
+  }
+
+  for name in found {
+    if blurs(trees, name, aside, percent) != aside.contains(name) {
+      faults.push("{name} is on the wrong side")
+    }
+  }
+
+  faults
+}
+
+// Whether the result is less clear with this species in than out, while the rest stay as they are.
+fn blurs(trees: [Model], name: Str, aside: Str, percent: Int) -> Bool {
+  clarity(trees, aside.replace(name, ""), percent) < clarity(trees, aside + name, percent)
+}
+
 pub fn clarity(trees: [Model], aside: Str, percent: Int) -> Int {
   drawn_groups(trees, aside, percent).values().sum()
 }

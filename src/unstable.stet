@@ -28,6 +28,27 @@ pub fn find(trees: Forest, threshold: Threshold) -> Group {
   aside
 }
 
+// Returns those of the `found` specimens that stay out when the species that are `kept` are in.
+pub fn keeping(trees: Forest, threshold: Threshold, found: Group, kept: Group) -> Group {
+  if not found.has_any(kept) { return found }
+
+  // Some of the others may only have been worth leaving out along with a kept species.
+  census = Census.of(trees, threshold)
+  others = found.without(kept)
+  var aside = copy others
+  loop {
+    aside = put_back_harmless(census, aside, [])
+
+    // One that went back early may blur the result now that later ones are back too. Leaving it out
+    // again raises the clarity, which putting back never lowers, so this ends.
+    current = census.without(aside)
+    clarity = current.clarity()
+    back = singles(others.without(aside))
+    blurring = back.first_where(one => current.without(one).clarity() > clarity) else return aside
+    aside = aside.union(blurring)
+  }
+}
+
 // Returns a choice of at most `limit` species that gives a clearer consensus, if it finds one.
 fn improve(census: Census, aside: Group, limit: Int) -> Group? {
   claim if aside.count() <= limit and result is some(better) { better.count() <= limit }
@@ -57,10 +78,18 @@ fn try_leaving_out(census: Census, already: Group, suspects: [Group], limit: Int
     aside = aside.union(suspect)
   }
 
-  // The least suspicious go back first. Each return can make another harmless, so this repeats.
+  fewer = put_back_harmless(census, aside, batches.reversed())  // The least suspicious go first.
+  proof groups.parts_are_smaller(aside, fewer)
+  fewer
+}
+
+// Tries the batches and then each species. Each return can make another harmless, so this repeats.
+fn put_back_harmless(census: Census, suspected: Group, batches: [Group]) -> Group {
+  claim suspected.holds(result)
+
+  var aside = copy suspected
   loop {
-    fewer = put_back(census, aside, batches.reversed() + singles(aside))
-    proof groups.parts_are_smaller(aside, fewer)
+    fewer = put_back(census, aside, batches + singles(aside))
     if fewer == aside { return aside }
     aside = fewer
   }

@@ -1,4 +1,4 @@
-import ./diagram { clarity, search_faults }
+import ./diagram { clarity, keeping_faults, search_faults }
 import ./samples { Sample, forest_of, group_of, letters }
 
 fn found(text: Str, threshold: Threshold = 50) -> Text {
@@ -28,7 +28,8 @@ test "two specimens that jump together are found" {
   expect found(ladder("(A,(X,Y))", "J") + ladder("A", "(J,(X,Y))")) == "XY"
 }
 
-test "specimens that hide each other are found" {
+// X, Y and Z each jump between the ladder's two ends, in every combination.
+fn hiding_trees() -> Text {
   var trees = ""
   for choice in 0..8 {
     var ends: List<Text> = ["A", "J"]
@@ -40,7 +41,11 @@ test "specimens that hide each other are found" {
     trees += ladder(ends[0], ends[1])
   }
 
-  expect found(trees, each(50, 100)) == "XYZ"
+  trees
+}
+
+test "specimens that hide each other are found" {
+  expect found(hiding_trees(), each(50, 100)) == "XYZ"
 }
 
 // Generated trees hardly ever have a tie that matters. These were found by a long search.
@@ -119,4 +124,40 @@ test "putting back by halves is the same as one at a time" (
   census = Census.of(trees, Threshold.units(percent * 10_000))
   left = put_back(census, group_of(trees, aside), batches.map(batch => group_of(trees, batch)))
   expect letters(trees, left) == expected
+}
+
+fn found_keeping(text: Str, kept: Str, threshold: Threshold = 50) -> Text {
+  trees = forest_of(text)
+  letters(trees, keeping(trees, threshold, find(trees, threshold), group_of(trees, kept)))
+}
+
+test "a specimen stays out if it blurs the result with the kept one in" {
+  trees = "(O,((((((A,X),B),C),D),E),(((((F,Y),G),H),I),J)));"
+    + "(O,(((((A,B),C),D),(E,X)),((((F,G),H),I),(J,Y))));"
+  expect found(trees) == "XY"
+  expect found_keeping(trees, each("", "C")) == "XY"
+  expect found_keeping(trees, each("X", "CX")) == "Y"
+  expect found_keeping(trees, "XY") == ""
+}
+
+test "a specimen goes back if nothing is gained with the kept one in" {
+  together = ladder("(A,(X,Y))", "J") + ladder("A", "(J,(X,Y))")
+  expect found_keeping(together, each("X", "Y")) == ""
+  expect found_keeping(hiding_trees(), each("X", "YZ")) == ""
+}
+
+// Generated trees hardly ever need this. These were found by a long search.
+test "a specimen that went back comes out again if it then blurs the result" {
+  trees = "(((((A,(D,E)),(B,(C,W))),V),U),(Z,(Y,X)));(((((A,((Y,V),X)),(D,E)),(B,C)),(Z,W)),U);"
+  expect found(trees) == "VWXY" and found_keeping(trees, "X") == "VW"
+}
+
+test "whichever specimen is kept, no one species is wrongly in or out" (sample: Sample) {
+  percent = each(50, 70, 100)
+  threshold = Threshold.units(percent * 10_000)
+  usual = found(sample.written(), threshold)
+  for kept in samples.split_letters(usual) {
+    aside = found_keeping(sample.written(), kept, threshold)
+    expect keeping_faults(sample.models(), "", kept, usual, aside, percent) == []
+  }
 }
