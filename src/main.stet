@@ -20,6 +20,7 @@ data Options {
   out: cli.File?,             // save the result in this file, instead of printing it
   threshold: Threshold = 50,  // the share of the trees that a group needs, besides more than half
   specimens: List<Text>,      // show this species separately, with its possible homes
+  kept: List<Text>,           // keep this species in the tree, even if it's unstable
   outgroup: Text?,            // root every tree so that this species branches off first
   clades: cli.File?,          // name the clades defined here, by lines like "Abidae = A, B ~ C"
   no_search: Bool,            // don't search for unstable specimens
@@ -32,7 +33,8 @@ Options is cli.Cli {
   threshold as "-t --threshold PERCENT",
   outgroup as "--outgroup NAME",
   clades as "--clades FILE",
-  specimens as "-s --specimen NAME"
+  specimens as "-s --specimen NAME",
+  kept as "--keep NAME"
 }
 
 const other_picture_endings: List<Text> = [
@@ -45,11 +47,21 @@ fn Options.out_ends_with(self, ending: Str) -> Bool {
   @out is some(out) and out.text().lower_ascii().ends_with(ending)
 }
 
-table Misuse       | message: Str {
-  output_is_input  | "--out would overwrite the trees"
-  output_is_clades | "--out would overwrite the clades"
-  not_svg          | "pictures are saved as .svg, so give --out a name that ends in .svg"
-  nothing_left     | "--specimen names every species, which leaves no tree to draw"
+type Misuse =
+  | output_is_input
+  | output_is_clades
+  | not_svg
+  | nothing_left
+  | kept_and_named(name: Text)
+
+fn Misuse.message(self) -> Text {
+  match self {
+    :output_is_input => "--out would overwrite the trees"
+    :output_is_clades => "--out would overwrite the clades"
+    :not_svg => "pictures are saved as .svg, so give --out a name that ends in .svg"
+    :nothing_left => "--specimen names every species, which leaves no tree to draw"
+    :kept_and_named(name) => "\"{name}\" is given to both --keep and --specimen"
+  }
 }
 
 fn run(options: Options) {
@@ -127,13 +139,23 @@ fn run(options: Options) {
   }
 
   named = Group.of(options.specimens.map(name => trees.find(name)))
+
+  // These are sorted so that the order of the options has no say in which mistake is reported.
+  kept = Group.of(options.kept.sorted().map(name => trees.find(name)))
+  if kept.members().first_where(species => named.has(species)) is some(both) {
+    fail Misuse.kept_and_named(trees.names[both])
+  }
+
   if named.has_all(trees.species) { fail Misuse.nothing_left }
 
   defined = options.clades.map(file => read_clades(file, trees.names))
   aside = if options.no_search {
     named
   } else {
-    named.union(unstable.find(trees.without(named), options.threshold))
+    // The search isn't told what's kept, so no other species can leave in a kept one's place.
+    searched = trees.without(named)
+    found = unstable.find(searched, options.threshold)
+    named.union(unstable.keeping(searched, options.threshold, found, kept))
   }
 
   summary = Summary.of(trees, options.threshold, aside, defined)
@@ -197,7 +219,7 @@ fn main() -> u8 {
       scan.ParseError(e) => report_error(1, "line {e.line}, column {e.column}: {e.message}")
       forest.Problem(problem) => report_error(1, problem.message())
       definitions.Mistake(e) => report_error(1, "{e.file_name}, line {e.line}: {e.message}")
-      Misuse(misuse) => report_error(2, misuse.message)
+      Misuse(misuse) => report_error(2, misuse.message())
       io.Error(e) => report_error(2, "{e}")
     }
   }

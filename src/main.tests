@@ -779,3 +779,242 @@ test "the example's new specimen is a tyrannosauroid in 85 of 200 trees" with sc
     expect printed.contains("\nNot placed: Deinonychosauria\n")
   })
 }
+
+// T rex and Y jump, each on its own side of the tree.
+const two_jumpers = """
+  (O,((((((A,T_rex),B),C),D),E),(((((F,Y),G),H),I),J)));
+  (O,(((((A,B),C),D),(E,T_rex)),((((F,G),H),I),(J,Y))));
+  (O,(((((A,(B,T_rex)),C),D),E),((((F,G),H),I),(J,Y))));
+  (O,(((((A,B),C),D),(E,T_rex)),(((((F,Y),G),H),I),J)));
+
+  """
+
+test "a kept species stays in the tree, and the other specimens are shown apart" with scenarios {
+  expected = """
+    Consensus of 4 trees of 13 species
+    A group's number is how many trees have it. It needs 3 to be drawn (more than half).
+    The counts leave out 1 specimen. That gives 6 groups, against 3 with every species in.
+
+    [root]
+    ├─ O
+    └─ [4]
+       ├─ [4]
+       │  ├─ J
+       │  └─ [4]
+       │     ├─ I
+       │     └─ [4]
+       │        ├─ H
+       │        └─ [4]
+       │           ├─ F
+       │           └─ G
+       └─ [4]
+          ├─ A
+          ├─ B
+          ├─ C
+          ├─ D
+          ├─ E
+          └─ T rex
+
+    Possible homes of Y:
+      2 of 4  beside F
+      2 of 4  beside J
+
+    """
+  with_tool(() => {
+    expect run_command("--keep T_rex", input: two_jumpers) == CommandResult { stdout: expected }
+  })
+}
+
+test "with every specimen kept, the counts leave nothing out" with scenarios {
+  expected = """
+    Consensus of 4 trees of 13 species
+    A group's number is how many trees have it. It needs 3 to be drawn (more than half).
+
+    [root]
+    ├─ O
+    └─ [4]
+       ├─ [4]
+       │  ├─ A
+       │  ├─ B
+       │  ├─ C
+       │  ├─ D
+       │  ├─ E
+       │  └─ T rex
+       └─ [4]
+          ├─ F
+          ├─ G
+          ├─ H
+          ├─ I
+          ├─ J
+          └─ Y
+
+    """
+  with_tool(() => {
+    arguments = each("--keep Y --keep 'T rex' --keep Y", "--keep T_rex --keep Y")
+    expect run_command(arguments, input: two_jumpers) == CommandResult { stdout: expected }
+  })
+}
+
+test "keeping a stable species changes nothing" with scenarios {
+  expected = """
+    Consensus of 4 trees of 13 species
+    A group's number is how many trees have it. It needs 3 to be drawn (more than half).
+    The counts leave out 2 specimens. That gives 9 groups, against 3 with every species in.
+
+    [root]
+    ├─ O
+    └─ [4]
+       ├─ [4]
+       │  ├─ E
+       │  └─ [4]
+       │     ├─ D
+       │     └─ [4]
+       │        ├─ C
+       │        └─ [4]
+       │           ├─ A
+       │           └─ B
+       └─ [4]
+          ├─ J
+          └─ [4]
+             ├─ I
+             └─ [4]
+                ├─ H
+                └─ [4]
+                   ├─ F
+                   └─ G
+
+    Possible homes of T rex:
+      2 of 4  beside E
+      1 of 4  beside A
+      1 of 4  beside B
+
+    Possible homes of Y:
+      2 of 4  beside F
+      2 of 4  beside J
+
+    """
+  with_tool(() => {
+    expect run_command(each("--keep C", ""), input: two_jumpers)
+      == CommandResult { stdout: expected }
+  })
+}
+
+test "homes and clades are worked out with the kept species in" with scenarios {
+  expected = """
+    Consensus of 4 trees of 13 species
+    A group's number is how many trees have it. It needs 3 to be drawn (more than half).
+    The counts leave out 2 specimens. That gives 5 groups, against 3 with every species in.
+
+    [root]
+    ├─ [4]
+    │  ├─ J
+    │  └─ [4]
+    │     ├─ I
+    │     └─ [4]
+    │        ├─ H
+    │        └─ [4] = Figidae (4)
+    │           ├─ F
+    │           └─ G
+    └─ [4] = Aboidea (4)
+       ├─ A
+       ├─ B
+       ├─ C
+       ├─ D
+       ├─ E
+       └─ T rex
+
+    Possible homes of O:
+      4 of 4  beside all 11 species in the tree
+
+    Clades of O:
+      none
+
+    Possible homes of Y:
+      2 of 4  beside F
+      2 of 4  beside J
+
+    Clades of Y:
+      2 of 4  Figidae
+
+    """
+  with_tool(() => {
+    expect run_with_clades("--keep T_rex -s O", "Aboidea = A ~ F\nFigidae = F, G\n", two_jumpers)
+      == CommandResult { stdout: expected }
+  })
+}
+
+test "the outgroup may be kept" with scenarios {
+  input = """
+    [&U](A,X,(B,(C,(D,(E,O)))));
+    [&U](O,E,(D,(C,(B,(A,X)))));
+    [&U](O,(E,X),(D,(C,(A,B))));
+
+    """
+  expected = """
+    Consensus of 3 trees of 7 species
+    A group's number is how many trees have it. It needs 2 to be drawn (more than half).
+
+    [root]
+    ├─ O
+    └─ [3]
+       ├─ E
+       └─ [2]
+          ├─ D
+          └─ [2]
+             ├─ C
+             └─ [2]
+                ├─ B
+                └─ [2]
+                   ├─ A
+                   └─ X
+
+    """
+  with_tool(() => {
+    expect run_command("--outgroup O --keep O --keep X", input: input)
+      == CommandResult { stdout: expected }
+  })
+}
+
+test "a specimen that only jumps with a kept species goes back, unless it's named" with scenarios {
+  input = "(((((A,(X,Y)),B),C),D),E);((((A,B),C),D),(E,(X,Y)));"
+  with_tool(() => {
+    expect read_report(run_command("", input: input).stdout).specimens() == "XY"
+    expect run_command("--keep X", input: input) == run_command("--no-search", input: input)
+    expect read_report(run_command("--keep X -s Y", input: input).stdout).specimens() == "Y"
+  })
+}
+
+test "a kept name that the trees lack gives no result" with scenarios {
+  with_tool(() => {
+    arguments = each(
+      "--keep Passer",
+      "--keep Passer -s Passer",
+      "--keep A -s A --keep Passer",
+      "--keep Turdus --keep Passer",
+    )
+    expect run_command("{arguments} {each("", "--no-search", "-o out")}", input: "((A,B),(C,D));\n")
+      == refusal(1, "the trees have no species called \"Passer\"")
+    expect read_file("out") == none
+  })
+}
+
+test "a species that's both kept and named gives no result" with scenarios {
+  input = "((A,T_rex),(C,D));\n"
+  with_tool(() => {
+    arguments = each(
+      "--keep T_rex -s 'T rex'",
+      "-s T_rex --keep A --keep 'T rex'",
+      "--keep T_rex -s A -s C -s D -s T_rex",
+    )
+    expect run_command("{arguments} {each("", "--no-search", "-o out")}", input: input)
+      == refusal(2, "\"T rex\" is given to both --keep and --specimen")
+    expect read_file("out") == none
+  })
+}
+
+test "a quoted underscore makes another species, which may be kept" with scenarios {
+  with_tool(() => {
+    expect run_command("--keep T_rex -s 'T rex'", input: "(A,('T_rex',T_rex));").stdout
+      .ends_with("└─ T_rex\n\nPossible homes of T rex:\n  1 of 1  beside T_rex\n")
+  })
+}

@@ -27,6 +27,7 @@ expect_text err 'no such file or folder'
 
 expect_exit 0 "$PROGRAM" --help
 expect_text out usage
+expect_text out '--keep NAME'
 
 # However the trees are given and whatever --out calls them, they're kept. Other files are replaced.
 as_operand() { "$PROGRAM" "$1" -o "$2"; }
