@@ -1,11 +1,11 @@
 // These tests run the real main on a simulated machine.
 import random
 import server/scenarios { CommandResult, check_all_or_nothing, read_file, run_command, write_file }
-import ./diagram { Diagram, drawn_groups, search_faults }
+import ./diagram { Diagram, drawn_groups, keeping_faults, search_faults }
 import ./naming { named_diagram, some_taxa, write_taxa }
 import ./read_picture { read_picture }
 import ./read_report { read_report }
-import ./samples { Model, Sample, in_any_capitals, large_trees, pick, write_trees }
+import ./samples { Model, Sample, in_any_capitals, large_trees, pick, split_letters, write_trees }
 
 const three_trees = "(((A,B),C),(D,E));\n((E,D),(C,(B,A)));\n(((A,C),B),(D,E));\n"
 const only_svg = "pictures are saved as .svg, so give --out a name that ends in .svg"
@@ -1017,4 +1017,64 @@ test "a quoted underscore makes another species, which may be kept" with scenari
     expect run_command("--keep T_rex -s 'T rex'", input: "(A,('T_rex',T_rex));").stdout
       .ends_with("└─ T_rex\n\nPossible homes of T rex:\n  1 of 1  beside T_rex\n")
   })
+}
+
+// Keeps about half of the specimens that the search finds, and a few of the stable species.
+fn check_keeping(written: [Model], outgroup: Text?, named: Str, percent: Int, seed: u32) {
+  var arguments: Text = "-t {percent} {named.chars.map(name => "-s {name}").join(" ")}"
+  var trees = copy written
+  if outgroup is some(name) {
+    arguments.add(" --outgroup {name}")
+    trees = written.map(tree => tree.rooted_on(name))
+  }
+
+  input = write_trees(written, seed)
+  plain = run_command(arguments, input: input)
+  usual = read_report(plain.stdout).specimens()
+  var rng = random.new(seed)
+  free = trees[0].leaves().filter(name => not named.contains(name))
+  kept = free.filter(name => rng.below(if usual.contains(name) { 2 } else { 5 }) == 0)
+  keeps = kept.map(name => "--keep {name}")
+  keeping = "{arguments} {keeps.join(" ")}"
+
+  outcome = run_command(keeping, input: input)
+  aside = read_report(outcome.stdout).specimens()
+  expect keeping_faults(trees, named, kept.join(""), usual, aside, percent) == []
+  if not kept.any(name => usual.contains(name)) { expect outcome == plain }
+
+  // Nothing tells the result from one in which the same specimens were named.
+  copied = split_letters(aside).filter(name => not named.contains(name)).map(name => "-s {name}")
+  expect run_command("{arguments} {copied.join(" ")} --no-search", input: input) == outcome
+
+  taxa = some_taxa(trees[0].leaves(), seed)
+  expected = named_diagram(taxa, trees, aside, percent)
+  expect read_report(run_with_clades(keeping, write_taxa(taxa), input).stdout) == expected
+  expect read_picture(run_with_clades("{keeping} --svg", write_taxa(taxa), input).stdout)
+    == expected
+
+  reordered = write_trees(written, seed +% 1)
+  expect run_command("{keeps.reversed().join(" ")} {keeping}", input: reordered) == outcome
+  expect run_command("{keeping} --no-search", input: input)
+    == run_command("{arguments} --no-search", input: input)
+}
+
+test "kept species match the model, whatever the order of options, branches and trees" (
+  sample: Sample,
+  percent: Percent,
+  outgroup: u32?,
+  choice: u32?,
+  seed: u32,
+) with scenarios {
+  set_time_limit(120s)
+  outsider = outgroup.map(number => sample.one_species(number))
+  named = choice.map(number => sample.some_species(number)) else ""
+  with_tool(() => check_keeping(sample.models(), outsider, named, percent, seed))
+}
+
+test "kept species match the model past 64 species or trees" with scenarios {
+  set_time_limit(120s)
+  (tree_count, species_count) = each((4, 65), (3, 131), (70, 10))
+  seed = u32(each(1, 2, 3))
+  trees = large_trees(seed, tree_count, u8(species_count))
+  with_tool(() => check_keeping(trees, none, "", 75, seed))
 }

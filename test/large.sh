@@ -24,6 +24,12 @@ grep -qx '   250 of 1000  beside S270' report
 "$PROGRAM" trees -o tree.svg
 test "$(sed -n '/<g id="dashes"/,/<\/g>/p' tree.svg | grep -c '<path')" = 20
 
+# X0 is inside 90 of the forks in just half of the trees, so keeping it loses those.
+"$PROGRAM" trees --keep X0 --keep S7 > kept
+test "$(sed -n 's/^Possible homes of //p' kept | tr -d '\n')" = 'X1:X2:X3:X4:'
+grep -q '─ X0$' kept
+grep -q '^The counts leave out 4 specimens. That gives 208 groups' kept
+
 # Each fork gets a name of each kind, and the tip S0 and the root get one.
 awk 'BEGIN {
   for (s = 1; s < 300; s++) print "Node" s " = S0, S" s "\nStem" s " = S0 ~ S" s
