@@ -64,6 +64,10 @@ fn Misuse.message(self) -> Text {
   }
 }
 
+spec fn is_among(species: Species, typed: [Text], names: [Text]) -> Bool {
+  any name in typed { forest.means(name, species, names) }
+}
+
 fn run(options: Options) {
   // What's shown comes from all the trees that were read, at the threshold that was asked for.
   claim before Forest.of(written, outgroup) {
@@ -87,6 +91,48 @@ fn run(options: Options) {
           any name in options.specimens { forest.means(name, species, counted.names) }
         }
       }
+  }
+
+  // Each kept species is one of the trees', and is never shown apart.
+  claim before Summary.of(counted, _, apart, _) {
+    every name in options.kept {
+      any species: Species {
+        forest.means(name, species, counted.names)
+          and counted.species.has(species)
+          and not apart.has(species)
+      }
+    }
+  }
+
+  // The search is given the trees without just the named specimens, whatever is kept.
+  claim before unstable.find(searched, _) {
+    any Forest.without(whole, removed) returned rest {
+      identical(searched, rest)
+        and (any Forest.of(_, _) returned read { identical(whole, read) })
+        and every species: Species {
+          removed.has(species) == is_among(species, options.specimens, whole.names)
+        }
+    }
+  }
+
+  // No other species leaves in a kept one's place.
+  claim before Summary.of(counted, _, apart, _) {
+    options.no_search or any unstable.find(_, _) returned found {
+      every species: Species {
+        if apart.has(species) and not found.has(species) {
+          is_among(species, options.specimens, counted.names)
+        }
+      }
+    }
+  }
+
+  // Unless the search found a kept species, all that it found are shown apart.
+  claim before Summary.of(counted, _, apart, _) {
+    options.no_search or any unstable.find(_, _) returned found {
+      apart.holds(found) or any species: Species {
+        found.has(species) and is_among(species, options.kept, counted.names)
+      }
+    }
   }
 
   // The clades are those that were read from the file that was asked for.
@@ -139,13 +185,7 @@ fn run(options: Options) {
   }
 
   named = Group.of(options.specimens.map(name => trees.find(name)))
-
-  // These are sorted so that the order of the options has no say in which mistake is reported.
-  kept = Group.of(options.kept.sorted().map(name => trees.find(name)))
-  if kept.members().first_where(species => named.has(species)) is some(both) {
-    fail Misuse.kept_and_named(trees.names[both])
-  }
-
+  kept = find_kept(trees, options.kept, named)
   if named.has_all(trees.species) { fail Misuse.nothing_left }
 
   defined = options.clades.map(file => read_clades(file, trees.names))
@@ -162,6 +202,33 @@ fn run(options: Options) {
   output = if options.wants_picture() { picture.draw(summary) } else { report.write(summary) }
   io.save_or_print(options.out?.path(), add => add(output))
   if options.outgroup is none and doubtful_count > 0 { warn_of_doubtful_roots(doubtful_count) }
+}
+
+// Fails if the trees lack one of the names, or if it's also a `named` specimen.
+fn find_kept(trees: Forest, typed: [Text], named: Group) -> Group {
+  claim if succeeds {
+    every name in typed {
+      any species: Species {
+        result.has(species) and forest.means(name, species, trees.names)
+      }
+    }
+  }
+
+  claim if succeeds {
+    every species: Species {
+      if result.has(species) {
+        is_among(species, typed, trees.names) and not named.has(species)
+      }
+    }
+  }
+
+  // The names are sorted so that the order of the options has no say in which mistake is reported.
+  kept = Group.of(typed.sorted().map(name => trees.find(name)))
+  if kept.members().first_where(species => named.has(species)) is some(both) {
+    fail Misuse.kept_and_named(trees.names[both])
+  }
+
+  kept
 }
 
 fn warn_of_doubtful_roots(count: Int) {

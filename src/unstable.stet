@@ -30,6 +30,9 @@ pub fn find(trees: Forest, threshold: Threshold) -> Group {
 
 // Returns those of the `found` specimens that stay out when the species that are `kept` are in.
 pub fn keeping(trees: Forest, threshold: Threshold, found: Group, kept: Group) -> Group {
+  claim found.holds(result) and not result.overlaps(kept)
+  claim if not found.overlaps(kept) { result == found }
+
   if not found.has_any(kept) { return found }
 
   // Some of the others may only have been worth leaving out along with a kept species.
@@ -37,6 +40,8 @@ pub fn keeping(trees: Forest, threshold: Threshold, found: Group, kept: Group) -
   others = found.without(kept)
   var aside = copy others
   loop {
+    invariant others.holds(aside)
+
     aside = put_back_harmless(census, aside, [])
 
     // One that went back early may blur the result now that later ones are back too. Leaving it out
