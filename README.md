@@ -6,6 +6,7 @@
     tmp/fossil-tree examples/theropods.nex -o tmp/theropods.svg    # the picture
     tmp/fossil-tree examples/theropods.nex                         # the same, as text
     tmp/fossil-tree examples/theropods.nex -t 90 -s New_quarry_specimen --no-search
+    tmp/fossil-tree examples/theropods.nex --keep Isolated_jaw
     tmp/fossil-tree examples/theropods.nex --clades examples/theropod-clades.txt
     echo '(((A,X),B),(C,D)); ((A,B),((C,X),D));' | tmp/fossil-tree
 
@@ -17,6 +18,7 @@ It reads Newick or NEXUS, from a file or standard input. The example's trees are
 | `--svg` | Draw the picture, wherever it goes. |
 | `-t`, `--threshold PERCENT` | The share of the trees that a group needs, up to 100. It always needs more than half. |
 | `-s`, `--specimen NAME` | Show this species apart with its homes, even if it's stable. May be repeated. |
+| `--keep NAME` | Keep this species in the tree, even if it's unstable. May be repeated. |
 | `--no-search` | Leave in the tree every species that wasn't named. |
 | `--outgroup NAME` | Root every tree on this species. Use it for unrooted trees, since each tree otherwise keeps the root that it was written with. |
 | `--clades FILE` | Name the clades that this file defines, and count how many trees put each specimen in them. |
@@ -24,6 +26,12 @@ It reads Newick or NEXUS, from a file or standard input. The example's trees are
 A group's number counts the trees that have it once the specimens shown apart are cut out. A solid badge counts the trees that attach a specimen to that branch. A hollow one counts those that put it somewhere inside that fork, on no branch that's drawn.
 
 It exits with 1 for a mistake in the trees or the clades, or a name that they lack, and with 2 for a wrong option, a refused `--out`, or a file that it can't read or save.
+
+## Keeping a species
+
+A species that you `--keep` stays at a tip and looks like any other. The groups, counts, homes and clades' names are worked out with it in, which can give lower counts and more many-way forks. The outgroup may be kept. Giving a species to both `--keep` and `--specimen` is refused, with exit code 2.
+
+No other species leaves the tree in its place, and keeping one that wouldn't have been shown apart changes nothing. The other specimens that the search finds are still shown apart, unless leaving one out gains nothing with the kept species in. That happens when the two jump together, or across the same branches. Such a specimen goes back in the tree, so name it with `--specimen` if you want its homes.
 
 ## Named clades
 
@@ -90,6 +98,7 @@ The proofs start from the names and pairs of parentheses that were read from eac
 
 - **The trees.** Every tree that was read is counted, and has each species once. Its groups are just those that its parentheses enclose. With an outgroup, they're just the sides of its branches that face away from the outgroup. A tree that was read as unrooted is never counted without an outgroup.
 - **The names that you type.** The outgroup is the species that you named. Each specimen that you name is shown apart, and with `--no-search` no other is.
+- **The species that you keep** are never shown apart, so each is at a tip. The search is given the same trees whatever you keep, and only those that it found or you named are shown apart. If it found no kept species, they all are, just as without `--keep`.
 - **The groups.** The consensus has just the groups that are in more than half the trees and meet the threshold, once the specimens shown apart are cut out. Each has its exact count. A group that every tree has is never left out.
 - **The forks.** The consensus has no forks but its root and those groups, and none twice. Each has two or more branches, and each of its species goes to exactly one of them. Any two of the groups stand together in at least one of the trees, with the specimens cut out.
 - **The species.** Each is at exactly one tip or in exactly one specimen's box, and never both. The list that the text is printed from has each tip and fork once.
@@ -108,6 +117,7 @@ One thing is proved of a refusal: a run that refuses `--out` creates no file and
 - **Reading the clades,** by examples of each mistake, with damaged input and on generated definitions.
 - **Showing the clades.** On generated trees and definitions, the text and the SVG are read back and compared with a plain model. That covers the order of the names, their use in homes, and that naming changes no choice of specimens. With long names on every fork, no text touches other text, a badge or a branch, or is cut off, going by Helvetica's widths.
 - **Which specimens the search finds,** and that it finds any. Against a plain model, at thresholds from 50 to 100: putting back any one that it found lowers the total of the groups' counts, and taking out one more doesn't raise it, while those that are out remain a minority. The search doesn't try every combination, so a better one may exist.
+- **Which other specimens stay out when the search finds a kept species.** Against a plain model: each is out just if it would blur the result, and they all stay out if each of them would. With `--keep`, the text and the SVG are also read back and compared with the model, and the order of the options changes nothing.
 - **The text and the picture.** The command is run on generated trees, with and without named specimens and an outgroup, and on a few with up to 131 species or 70 trees. Its text and its SVG are read back and compared with the model's ladder, counts, boxes and homes. The SVG is read by position, so a name, count, badge or dashed line on the wrong branch is caught. No test renders it, and the width of its text is an estimate.
 - **On generated trees:** that no branches cross, that no badges or boxes overlap, that no name is cut off, that the warning is printed when it's due and changes neither the result nor the exit code, and that reordering branches or trees leaves the output the same to the byte.
 - **By examples:** the wording, the error messages and exit codes, that `--out` spares the trees and the clades, and refuses just the listed endings, and that a file is saved whole or not at all. A script runs the built program on 1,000 trees of 305 species.
