@@ -98,7 +98,7 @@ The proofs start from the names and pairs of parentheses that were read from eac
 
 - **The trees.** Every tree that was read is counted, and has each species once. Its groups are just those that its parentheses enclose. With an outgroup, they're just the sides of its branches that face away from the outgroup. A tree that was read as unrooted is never counted without an outgroup.
 - **The names that you type.** The outgroup is the species that you named. Each specimen that you name is shown apart, and with `--no-search` no other is.
-- **The species that you keep** are never shown apart, so each is at a tip. The search is given the same trees whatever you keep, and only those that it found or you named are shown apart. If it found no kept species, they all are, just as without `--keep`.
+- **The species that you keep** are never shown apart, so each is at a tip. The search is given the same trees whatever you keep, and only the specimens that it found or you named are shown apart. If it found no kept species, all of those are shown apart, just as without `--keep`.
 - **The groups.** The consensus has just the groups that are in more than half the trees and meet the threshold, once the specimens shown apart are cut out. Each has its exact count. A group that every tree has is never left out.
 - **The forks.** The consensus has no forks but its root and those groups, and none twice. Each has two or more branches, and each of its species goes to exactly one of them. Any two of the groups stand together in at least one of the trees, with the specimens cut out.
 - **The species.** Each is at exactly one tip or in exactly one specimen's box, and never both. The list that the text is printed from has each tip and fork once.
