@@ -94,22 +94,24 @@ Many programs write unrooted trees with no mark and three branches at the first 
 
 ## What's proved
 
-The proofs start from the names and pairs of parentheses that were read from each tree, and end at the tree, homes and clades that are handed over to be printed or drawn. They hold for any number of species and trees, any choice of specimens to show apart, and any clades or none. They're about the runs that give a result: that valid trees are accepted, and that the program doesn't crash, are only tested.
+These rules are proved of every run that gives a result, for any number of species, trees and clades, and whichever specimens are shown apart.
+
+The proofs start once your files have been read, and stop before the result is printed or drawn. Those steps are only tested, so a misread name would give an exact count of the wrong group. It's also only tested that valid trees are accepted, and that the program doesn't crash.
 
 - **The trees.** Every tree that was read is counted, and has each species once. Its groups are just those that its parentheses enclose. With an outgroup, they're just the sides of its branches that face away from the outgroup. A tree that was read as unrooted is never counted without an outgroup.
 - **The names that you type.** The outgroup is the species that you named. Each specimen that you name is shown apart, and with `--no-search` no other is.
-- **The species that you keep** are never shown apart, so each is at a tip. The search is given the same trees whatever you keep, and only the specimens that it found or you named are shown apart. If it found no kept species, all of those are shown apart, just as without `--keep`.
-- **The groups.** The consensus has just the groups that are in more than half the trees and meet the threshold, once the specimens shown apart are cut out. Each has its exact count. A group that every tree has is never left out.
+- **The species that you keep** are never shown apart, so each is at a tip. No other species leaves in a kept one's place. If the search finds no kept species, the same specimens are shown apart as without `--keep`. If it finds one, which of its other specimens stay apart is only tested.
+- **The groups.** The specimens shown apart are first cut out of every tree. Of the groups that remain, the consensus has just those that are in more than half the trees and meet the threshold, each with its exact count. No threshold hides one that's in every tree.
 - **The forks.** The consensus has no forks but its root and those groups, and none twice. Each has two or more branches, and each of its species goes to exactly one of them. Any two of the groups stand together in at least one of the trees, with the specimens cut out.
-- **The species.** Each is at exactly one tip or in exactly one specimen's box, and never both. The list that the text is printed from has each tip and fork once.
-- **The homes.** Each tree gives a specimen exactly one home, at the smallest tip or fork that holds its closest relatives in that tree. It's "beside" them only if they're a branch both there and in the consensus. Each home's count is exact and above zero, and the counts add up to the number of trees.
-- **The clades' names.** Each definition that was read is placed on a tip, fork or root just if enough trees give it that branch's species, and so on one at most. Its count is exact. The rest are just those in the list of names that aren't placed.
+- **The species.** Each is at exactly one tip or in exactly one specimen's box, and never both.
+- **The homes.** Each tree gives a specimen exactly one home, at the smallest tip or fork that holds its closest relatives in that tree. Other specimens shown apart don't count as relatives. It's "beside" them only if they're a branch both there and in the consensus. Each home's count is exact and above zero, and the counts add up to the number of trees.
+- **The clades' names.** A name goes on a tip, fork or root exactly when enough trees give the clade just that branch's species, with the specimens cut out. It goes on one branch at most, with its exact count. Every other name is listed as not placed.
 - **A specimen's clades** are just those that hold it in some tree. Each count is exactly how many trees put it there with every species in, so neither the threshold nor the other specimens can change it.
-- **Order.** Groups with the same species count as the same group, and the order of the trees changes no group's count.
-- **The search** is given the threshold that you asked for, and doesn't run with `--no-search`. It takes out fewer than half of the species that it's given, though the helper that counts a set's species for this limit is only tested to be exact.
-- **The warning** of doubtful roots comes only without `--outgroup`, and only after the result has been printed or saved. It's given the exact number of trees that were read as neither rooted nor unrooted, and have three or more branches at their first fork.
+- **Order.** With the same specimens shown apart, the order of the trees or their branches changes no group's count. That the search finds the same specimens in any order is only tested.
+- **The search** is given the threshold that you asked for, and doesn't run with `--no-search`. It takes out fewer than half of the species that you didn't give to `--specimen`, though counting the species for this limit is only tested.
+- **The warning** of doubtful roots comes only without `--outgroup`, and only after the result has been printed or saved. Its number of doubtful trees is exact. That it comes whenever it's due is only tested.
 
-One thing is proved of a refusal: a run that refuses `--out` creates no file and changes none.
+One thing is proved of a refusal: a run that refuses `--out` creates no file and changes none. That it does refuse to overwrite your trees or clades is only tested.
 
 ## What's only tested
 
