@@ -44,3 +44,44 @@ Each of these exits with 0 and gives no warning. README.md or NOTES.md names the
 - **`cat trees | fossil-tree -o trees` replaces the trees** with the report.
 - **A number that the TAXA block lacks becomes a species.** With `taxlabels A B C D`, a tree numbered from 0, `((0,1),(2,3))`, gives 0 + A and B + C, with no D.
 - **Only the last `--outgroup` counts.** Someone with two outgroup species may well give both.
+
+## 2027-01-08, second review, at 773f61a
+
+One new bug, in the search. The code hasn't changed since the first review, so its two bugs and its gaps stand too.
+
+### What I tried
+- 6,400 sets of 200 trees in which specimens, or pairs of them, have just two to four homes, and move on their own, move in step or trade places. Thresholds ran from 50 to 100. I compared the search's choice with the specimens that I'd planted.
+- The search's time on ladder-shaped and random trees, and on 10,000 trees, at thresholds of 50, 90 and 100, and with `--keep` and `--outgroup`. Also one tree of 5,000 species, and 200,000 nested parentheses.
+- Files in the styles of Mesquite, BEAST and TNT, several blocks in one file, the same file twice, odd characters and odd thresholds.
+- Saving to a named pipe, a hard link and a private file, two runs saving to one file, signals during the search, and the trees replaced during a run. Nothing was lost or half written.
+- One picture in Chromium, with eight specimens, and with markup, Cyrillic and Arabic in its names. Nothing was cut off.
+
+### Bug 3: two fossils that trade places can both be missed, even in hundreds of trees
+
+Give it 100 copies of each of these trees, with no options:
+
+    (((((X,A),B),C),D),((((Y,E),F),G),H));
+    (((((Y,A),B),C),D),((((X,E),F),G),H));
+
+**Right answer:** X and Y are shown apart, each beside A in 100 trees and beside E in 100. The other eight species then have six groups, each in all 200 trees, as `-s X -s Y` prints. SPEC.md has the command test "which specimens blur the result by jumping between branches". The owner accepted that specimens can hide each other only "with very few trees" (the ticket in 60dc793), and that's the limit that README.md gives.
+
+**What it did:** it exited with 0 and drew one ten-way fork, with no groups, no specimen apart and no warning. A crew would conclude that their trees agree on nothing. It does the same with 190 and 10 copies at `-t 100`.
+
+It isn't because the trees repeat. It also missed both fossils in these 200 trees, which all differ:
+
+    from itertools import permutations
+    for p in [p for p in permutations("PQRSTU") if p[0] < p[1]][:100]:
+        for x, y in "XY", "YX":
+            print("((((((%s,%s),%s),%s),%s),%s)," % p + f"((((({x},A),B),C),D),(((({y},E),F),G),H)));")
+
+I generated 200 sets of 200 trees of 40 species, with nearly every tree different and two fossils trading two random homes. Leaving the two out would have helped in 189 sets, and it missed both in 77. The trade has to be exact: one added tree with Y somewhere else made it find both in the first example. Other specimens were seldom missed. It fell short of the planted ones in 21 of the other 6,000 sets, mostly where they moved in step or the tree was small.
+
+### For the owner to decide
+Each of these exits with 0 and gives no warning.
+- **The search can take minutes on a ladder-shaped tree.** I made 900 trees of 400 species in one ladder, swapped each with the next one time in five, and put 100 fossils anywhere. That took 73 s, or 115 s at `-t 100`, against 0.6 s with `--no-search`. The owner accepted the search's time, but README.md's figure is 14 to 22 s for twice as many species.
+- **All of a file's TREES blocks are counted together.** A Mesquite project may keep a consensus or a favourite tree in a block of its own, which then gets a vote. With `((A,B),C)` and `((A,C),B)` in a block titled Search, and `((A,B),C)` in one titled Favourite, it draws A + B, which only half of the search's trees have.
+- **Colours repeat from the seventh box on.** With eight specimens, two red badges stood side by side on one branch, and their dashed lines crossed. Only a tooltip said which was whose, and a printed figure has none.
+- **Numbered species can get the wrong names in three more ways,** all rare. In each, the tree is `((1,2),(3,4))`.
+  - A comment inside a name splits it, as the space does in bug 1. `taxlabels Allo[?]saurus B C D` gives Allo + saurus and B + C, with no D.
+  - A second TRANSLATE discards the first. After `taxlabels A B C D`, `translate 1 C, 3 A; translate 2 B, 4 D;` gives A + B, where the two together say C + B.
+  - A DATA block's own TAXLABELS are passed over for an earlier TAXA block's. With `taxlabels A B C D` in TAXA, and then `newtaxa` and `taxlabels A C B D` in DATA, a tree after both gives A + B.
