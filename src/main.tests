@@ -1078,3 +1078,32 @@ test "kept species match the model past 64 species or trees" with scenarios {
   trees = large_trees(seed, tree_count, u8(species_count))
   with_tool(() => check_keeping(trees, none, "", 75, seed))
 }
+
+test "a TAXA block with more names than its NTAX gives no result" with scenarios {
+  input = """
+    #NEXUS
+    begin taxa; dimensions ntax=4; taxlabels New specimen Allosaurus Troodon Velociraptor; end;
+    begin trees; tree a = [&R] ((1,2),(3,4)); end;
+
+    """
+  with_tool(() => {
+    expect run_command("", input: input)
+      == refusal(1, "line 2, column 88: NTAX is 4, but this TAXA block has 5 names")
+  })
+}
+
+test "a number that stands for no species gives no result" with scenarios {
+  translated = "#NEXUS\nbegin trees; translate 1 A, 2 B; tree t=(1,(2,37)); end;\n"
+  from_zero = """
+    #NEXUS
+    begin taxa; dimensions ntax=4; taxlabels A B C D; end;
+    begin trees; tree a = [&R] ((0,1),(2,3)); end;
+
+    """
+  with_tool(() => {
+    expect run_command("", input: translated)
+      == refusal(1, "line 2, column 41: this tree's species 37 isn't in TRANSLATE or TAXLABELS")
+    expect run_command("", input: from_zero)
+      == refusal(1, "line 3, column 22: this tree's species 0 isn't in TRANSLATE or TAXLABELS")
+  })
+}
