@@ -210,6 +210,79 @@ test "each species gets its own name, however joined files and their blocks numb
     == newick.read_trees(files.map(file => file.1).join(""))
 }
 
+// Some names are numbers, which may or may not be in the range that a list covers.
+fn some_names(edit rng: random.Rng) -> List<Text> {
+  var names: List<Text> = ["A", "B", "C", "D", "7a", "2", "5", "5027"]
+  rng.shuffle(edit names)
+  names[..rng.below(6)]
+}
+
+test "a TAXA block is read just if each NTAX in it is its number of names" (seed: u32) {
+  var rng = random.new(seed)
+  names = some_names(edit rng)
+  counts = List.filled_by(rng.below(3), _ => pick(["{names.size}", "{rng.below(7)}"], edit rng))
+  var commands = counts.map(count => {
+    gap = pick(["", " ", "\n", "[ntax=9]"], edit rng)
+    "dimensions {pick(["", "newtaxa", "maxntax=9"], edit rng)} ntax{gap}={gap}{count}{gap};"
+  })
+
+  if not names.is_empty() { commands.push("taxlabels {names.join(" ")};") }
+  rng.shuffle(edit commands)
+
+  // The other blocks' counts are their own.
+  var blocks: List<Text> = [
+    "begin taxa; {commands.join("")} {pick(["end", "endblock"], edit rng)};",
+    "begin taxa; dimensions ntax=1; taxlabels Z; end;",
+    "begin characters; dimensions ntax=9; end;",
+  ]
+  rng.shuffle(edit blocks)
+  message = problem(in_any_capitals(blocks.join(""), edit rng))
+  wrong = counts.filter(count => count != "{names.size}")
+  if wrong.is_empty() {
+    expect message == "none"
+  } else {
+    expect wrong.any(
+      count => message.starts_with("NTAX is {count}, but this TAXA block has {names.size} name")
+    )
+  }
+}
+
+test "where names are listed, each numbered tip gets one of them or the file is refused" (
+  seed: u32,
+  has_taxa: Bool,
+  has_translation: Bool,
+) {
+  var rng = random.new(seed)
+  taxa = if has_taxa { some_names(edit rng) } else { [] }
+  translated = if has_translation { some_names(edit rng) } else { [] }
+  first_key = rng.below(3)
+  keys = List.filled_by(translated.size, at => "{first_key + at}")
+  pairs = List.filled_by(keys.size, at => "{keys[at]} {translated[at]}")
+  lists = "#NEXUS begin taxa; {if has_taxa { "taxlabels {taxa.join(" ")};" } else { "" }} end;"
+    + "begin trees; {if has_translation { "translate {pairs.join(",")};" } else { "" }}"
+
+  for tip in ["0", "1", "2", "3", "4", "5", "6", "01", "5027", "9".repeat(30), "A", "7a", "-1"] {
+    position = List.filled_by(taxa.size, at => "{at + 1}").find(tip)
+    expected: Text? = if keys.find(tip) is some(at) {
+      translated[at]
+    } else if position is some(at) and not taxa.has(tip) {
+      taxa[at]
+    } else if (taxa + translated).has(tip) or ["A", "7a", "-1"].has(tip) {
+      tip
+    } else if has_taxa or has_translation {
+      none
+    } else {
+      tip
+    }
+
+    text = "{lists} tree t = (Z,{tip}); end;"
+    match expected {
+      some(name) => expect read_trees(text)[0].leaves == ["Z", name]
+      none => expect problem(text).contains("species {tip} isn't")
+    }
+  }
+}
+
 test "a link that leaves several TAXA blocks to guess from is refused" {
   taxa = "begin taxa; title one; taxlabels A B; end;"
   trees = "begin trees; link taxa = other; tree t = (1,2); end;"
