@@ -20,6 +20,7 @@
 14. A species that I keep is always in the tree, and never shown apart.
 15. If none of the species that I keep would have been shown apart, the result is just as it is without `--keep`.
 16. No other species leaves the tree in a kept one's place.
+17. Where a TRANSLATE or TAXLABELS applies, each numbered tip gets a name from it, or the file is refused.
 
 ## Other rules
 - Named specimens are cut out first. The search then takes out fewer than half of the species that remain.
@@ -35,6 +36,8 @@
 - A NEXUS block with no `END;` is refused, since the file may have been cut short. So is a command with `#NEXUS` inside it. Whole files may be joined end to end.
 - NEXUS commands that aren't needed are skipped, unless that could lose a tree. So these are refused: a command outside any block, PROPERTIES or an unknown command in a TREES block if it has a bare parenthesis or comma, and a quote that runs on over a tree. A misspelt PROPERTIES is skipped, as is one that follows a skipped command with no semicolon.
 - In NEXUS, a number that isn't translated means a species of the TAXA block that `LINK` names, or else of the latest one in the same file. A `LINK` to an unknown title is refused if there are several TAXA blocks.
+- Every NTAX in a TAXA block has to be a whole number, and match the block's names wherever it stands. A block with no TAXLABELS has no names. Other blocks' NTAX and TAXLABELS aren't read.
+- A TRANSLATE or TAXLABELS applies even if it's empty. A tip's digits are matched as written, so `01` doesn't stand for species 1.
 - Names are compared exactly, except that an underscore outside quotes is a space. A name can't be blank or hold a control character.
 - A threshold may have four decimal places, and is never rounded: 2 trees of 3 meet 66.6666 but not 66.6667. One below 50 acts as 50, with a warning.
 - `--out` is refused if it's the file that the trees are read from, whether that's named or given by `< FILE`. It can't be told for a pipe, or for standard input that's partly read or open for writing too.

@@ -7,8 +7,15 @@ const tree_name_ends = ascii_set("=;['")
 const double_quote_ends = ascii_set(`";`)  // If it ran past a semicolon, it could hide trees.
 const unclosed_block = "expected END; to close the block"
 
-// The title is in lower case, or "" if there is none.
-type TaxaBlock { title: Text = "", by_number: Map<Text, Text> = Map() }
+type TaxaBlock {
+  title: Text = "",                 // in lower case, or "" if there is none
+  labels: List<Text>? = none,       // none if there's no TAXLABELS
+  declared_counts: List<Int> = [],  // what each NTAX says
+}
+
+// The names in a TRANSLATE or a TAXLABELS, and what stands for them in a tree.
+type NameList { names: Set<Text>, by_key: Map<Text, Text> }
+  claim every _, name in @by_key { @names.has(name) }
 
 pub fn is_nexus(text: Str) -> Bool {
   text.trim_start().first_bytes(6).equals_no_case_ascii("#NEXUS")
@@ -18,7 +25,7 @@ pub fn is_nexus(text: Str) -> Bool {
 pub fn read_trees(text: Str) -> List<WrittenTree> {
   var input = scan.new(text), trees = List<WrittenTree>(), block = ""
   var taxa_blocks = List<TaxaBlock>()  // those of the current file, since several may be joined
-  var taxa = Map<Text, Text>(), translation = Map<Text, Text>(), block_rooting = Rooting.unstated
+  var taxa: NameList? = none, translation: NameList? = none, block_rooting = Rooting.unstated
   while newick.has_more(input) {
     marked = read_marks(edit input)
     start = input.offset()
@@ -31,9 +38,11 @@ pub fn read_trees(text: Str) -> List<WrittenTree> {
         taxa_blocks[taxa_blocks.size - 1].title = read_name(edit input).lower_ascii()
         skip_command(edit input, block)
       }
-      ("taxa", "taxlabels") => taxa_blocks[taxa_blocks.size - 1].by_number = read_taxa(edit input)
+      ("taxa", "dimensions") =>
+        taxa_blocks[taxa_blocks.size - 1].declared_counts += read_dimensions(edit input)
+      ("taxa", "taxlabels") => taxa_blocks[taxa_blocks.size - 1].labels = read_taxa(edit input)
       ("trees", "link") => if read_link(edit input, taxa_blocks) is some(at) {
-        taxa = taxa_blocks[at].by_number
+        taxa = taxa_blocks[at].numbered()
       }
       ("trees", "translate") => translation = read_translation(edit input)
       ("trees", "properties") => read_properties(edit input, edit block_rooting)
@@ -44,12 +53,16 @@ pub fn read_trees(text: Str) -> List<WrittenTree> {
       ("", "begin") => {
         block = read_label(edit input).lower_ascii()
         if block == "taxa" { taxa_blocks.push(TaxaBlock {}) }
-        taxa = taxa_blocks.last()?.by_number else Map()
-        translation.clear()
+        taxa = taxa_blocks.last()?.numbered()
+        translation = none
         block_rooting = :unstated
         if not eat(edit input, ";") { fail input.error("expected ;") }
       }
       (_, "end" | "endblock") => {
+        if block == "taxa" and taxa_blocks[taxa_blocks.size - 1].miscount() is some(message) {
+          fail input.error_at(start, message)
+        }
+
         block = ""
         if not eat(edit input, ";") { fail input.error("expected ;") }
       }
@@ -74,11 +87,18 @@ pub fn read_trees(text: Str) -> List<WrittenTree> {
 // Reads `name = tree;`, and gives the leaves their full names. A tree's marks outrank its block.
 fn read_tree(
   edit input: Scanner,
-  translation: Map<Text, Text>,
-  taxa: Map<Text, Text>,
+  translation: NameList?,
+  taxa: NameList?,
   block_rooting: Rooting,
   take marked: Rooting,
 ) -> WrittenTree {
+  // Where names are listed, no species is called by a number that isn't one of them.
+  claim if succeeds and (translation is not none or taxa is not none) {
+    every leaf in result.leaves {
+      not is_number(leaf) or lists(translation, leaf) or lists(taxa, leaf)
+    }
+  }
+
   loop {
     marked = combine_marks(marked, read_marks(edit input))
     if input.eat("=") { break }
@@ -89,15 +109,30 @@ fn read_tree(
     }
   }
 
+  start = input.offset()
   var tree = newick.read_tree(edit input)
   marked = combine_marks(marked, tree.rooting)
   tree.rooting = if marked == :unstated { block_rooting } else { marked }
   for edit leaf in tree.leaves {
-    if (translation.get(leaf) else taxa.get(leaf)) is some(name) { leaf = name }
+    if (translation?.by_key.get(leaf) else taxa?.by_key.get(leaf)) is some(name) {
+      leaf = name
+    } else if is_stray_number(leaf, translation, taxa) {
+      fail input.error_at(start, "this tree's species {leaf} isn't in TRANSLATE or TAXLABELS")
+    }
   }
 
   tree
 }
+
+// Where no names are listed, a number is a name like any other.
+fn is_stray_number(tip: Str, translation: NameList?, taxa: NameList?) -> Bool {
+  if translation is none and taxa is none { return false }
+  is_number(tip) and not lists(translation, tip) and not lists(taxa, tip)
+}
+
+fn is_number(tip: Str) -> Bool { tip.bytes.all(byte => byte.is_digit()) }
+
+fn lists(list: NameList?, name: Str) -> Bool { list is some(given) and given.names.has(name) }
 
 // Sets `rooting` at each `rooted=yes` or `rooted=no`, and skips the other properties.
 fn read_properties(edit input: Scanner, edit rooting: Rooting) {
@@ -140,16 +175,48 @@ fn is_in_property_word(c: Char) -> Bool {
   not c.is_space() and c is not '=' | ';' | '[' | '\'' | '(' | ')' | ','
 }
 
-// Returns the names by their numbers, from 1. A number that's also a name stands for that name.
-fn read_taxa(edit input: Scanner) -> Map<Text, Text> {
-  var names = List<Text>(), by_number = Map<Text, Text>()
-  while not eat(edit input, ";") { names.push(read_name(edit input)) }
-  for index, name in names {
-    number = "{index + 1}"
-    if not names.has(number) { by_number[number] = name }
+// Returns the value of each NTAX, and skips the rest.
+fn read_dimensions(edit input: Scanner) -> List<Int> {
+  var counts = List<Int>()
+  while not eat(edit input, ";") {
+    word = input.eat_while(keyword_letters)
+    if word.is_empty() { skip_quote_or_char(edit input, "taxa") }
+    if not word.equals_no_case_ascii("ntax") { continue }
+
+    _ = eat(edit input, "=")
+    start = input.offset()
+    count =
+      read_label(edit input).to_int() else fail input.error_at(start, "expected a number for NTAX")
+    counts.push(count)
   }
 
-  by_number
+  counts
+}
+
+fn read_taxa(edit input: Scanner) -> List<Text> {
+  var names = List<Text>()
+  while not eat(edit input, ";") { names.push(read_name(edit input)) }
+  names
+}
+
+// A name that's split by a space would give every later species the wrong number.
+fn TaxaBlock.miscount(self) -> Text? {
+  listed = @labels?.size else 0
+  declared = try @declared_counts.first_where(count => count != listed)
+  "NTAX is {declared}, but this TAXA block has {listed.with_noun("name", "names")}"
+}
+
+// Numbers the names from 1. A number that's also a name stands for that name.
+fn TaxaBlock.numbered(self) -> NameList? {
+  labels = try @labels
+  names = Set.of(labels)
+  var by_key = Map<Text, Text>()
+  for index, name in labels {
+    number = "{index + 1}"
+    if not names.has(number) { by_key[number] = name }
+  }
+
+  NameList { names, by_key }
 }
 
 // Reads `TAXA = title;` and any other links, and returns the position of the block that it names.
@@ -174,17 +241,17 @@ fn read_link(edit input: Scanner, blocks: [TaxaBlock]) -> Size? {
   linked
 }
 
-fn read_translation(edit input: Scanner) -> Map<Text, Text> {
-  var names = Map<Text, Text>()
+fn read_translation(edit input: Scanner) -> NameList {
+  var by_key = Map<Text, Text>()
   while not eat(edit input, ";") {
     start = input.offset()
     key = read_name(edit input)
-    if names.has(key) { fail input.error_at(start, "this is translated twice") }
-    names[key] = read_name(edit input)
+    if by_key.has(key) { fail input.error_at(start, "this is translated twice") }
+    by_key[key] = read_name(edit input)
     if not eat(edit input, ",") and input.peek_byte() != ';' { fail input.error("expected , or ;") }
   }
 
-  names
+  NameList { names: Set.of(by_key.values()), by_key }
 }
 
 fn skip_command(edit input: Scanner, block: Str) {

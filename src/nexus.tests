@@ -210,6 +210,11 @@ test "each species gets its own name, however joined files and their blocks numb
     == newick.read_trees(files.map(file => file.1).join(""))
 }
 
+test "NTAX has to be a number" {
+  expect problem("begin taxa; dimensions ntax={each("", "two", "2.0")}; taxlabels A B; end;")
+    == "expected a number for NTAX"
+}
+
 // Some names are numbers, which may or may not be in the range that a list covers.
 fn some_names(edit rng: random.Rng) -> List<Text> {
   var names: List<Text> = ["A", "B", "C", "D", "7a", "2", "5", "5027"]
