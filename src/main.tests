@@ -1107,3 +1107,13 @@ test "a number that stands for no species gives no result" with scenarios {
       == refusal(1, "line 3, column 22: this tree's species 0 isn't in TRANSLATE or TAXLABELS")
   })
 }
+
+test "a tree is unrooted if its mark has spaces or company, or comes last" with scenarios {
+  with_tool(() => {
+    tree = each("[&U ]((A,B),(C,D));", "[&U,W=1]((A,B),(C,D));", "((A,B),(C,D))[&U];")
+    expect run_command("", input: "{tree}\n") == needs_outgroup(1)
+    expect run_command("", input: "((A,B),(C,D));\n((A,B),(C,D))[&u ];\n") == needs_outgroup(2)
+    expect run_command("--outgroup A", input: tree)
+      == run_command("--outgroup A", input: "((A,B),(C,D));")
+  })
+}
