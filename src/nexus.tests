@@ -1,5 +1,5 @@
 import random
-import ./samples { Sample, in_any_capitals, pick }
+import ./samples { Sample, comment_with, in_any_capitals, pick }
 
 fn problem(commands: Str) -> Text {
   _ = read_trees("#NEXUS {commands}") catch e { return e.message }
@@ -314,6 +314,46 @@ test "a mark counts just if it's a comment of its own, anywhere before the tree'
   parts.insert(each(0..parts.size), comments)
   trees = read_trees("#NEXUS begin trees; {parts.join(each("", " "))} tree next = (A,B,C); end;")
   expect trees.map(tree => tree.rooting) == [rooting, :unstated]
+}
+
+// Returns a file of two trees, with the comment at one of the first's gaps, and which part it's in.
+fn with_comment(comment: Str, is_nexus: Bool, edit rng: random.Rng) -> (Text, Region) {
+  front: List<Text> = if is_nexus { ["tree ", "*", "t", "="] } else { [] }
+  branches: List<Text> = ["(", "(", "A", ",", "B", ")", "9", ":", "1", ",", "C", ")"]
+  var parts = front + branches
+  if rng.below(2) == 0 { parts.push(pick(["root", "'root [&U] (x)'"], edit rng)) }
+  if rng.below(2) == 0 { parts += [":", "0.5"] }
+
+  at = rng.below(parts.size + 1)
+  parts.insert(at, comment)
+  tree = parts.join(pick(["", " ", "[note]", "[U]", "[ &U]"], edit rng))
+  (
+    if is_nexus { "#NEXUS begin trees; {tree}; tree u = (A,B,C); end;" } else { "{tree};(A,B,C);" },
+    if at <= front.size {
+      :front
+    } else if at < front.size + branches.size {
+      :inside
+    } else {
+      :back
+    },
+  )
+}
+
+type Region = front | inside | back
+
+fn read_either(text: Str) -> List<WrittenTree> {
+  if is_nexus(text) { read_trees(text) } else { newick.read_trees(text) }
+}
+
+test "the item U or R marks its own tree, from anywhere outside the parentheses" (
+  seed: u32,
+  in_nexus: Bool,
+) {
+  var rng = random.new(seed)
+  (item, rooting) = each(("U", Rooting.unrooted), ("R", Rooting.rooted), ("", Rooting.unstated))
+  (file, region) = with_comment(comment_with(item, edit rng), in_nexus, edit rng)
+  expect read_either(file).map(tree => tree.rooting)
+    == [if region == :inside { :unstated } else { rooting }, :unstated]
 }
 
 type Said = nothing | rooted | unrooted

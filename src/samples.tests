@@ -142,3 +142,26 @@ pub fn pick(choices: [Str], edit rng: random.Rng) -> Text { choices[rng.below(ch
 pub fn in_any_capitals(text: Str, edit rng: random.Rng) -> Text {
   text.chars.map(c => pick(["{c}".lower_ascii(), "{c}".upper_ascii()], edit rng)).join("")
 }
+
+// Writes a comment that has this item among others, which only look like marks and weights.
+pub fn comment_with(item: Str, edit rng: random.Rng) -> Text {
+  others = [
+    "",
+    "Units=1",
+    "Rate=1",
+    "Width 2",
+    "U=1",
+    "R U",
+    "note=龙",
+    `set={A,U,R,W=7,B}`,
+    `sets={{A,B},U,R,W 7,{C}}`,
+    `note="a,U,R,W=7,b"`,
+    `notes={"}",U,R,W=7,B}`,
+    `note="{"`,
+  ]
+  var items = List.filled_by(rng.below(4), _ => pick(others, edit rng))
+  items.insert(rng.below(items.size + 1), item)
+  gaps = ["", "", " ", "\t", "\r\n "]
+  spaced = items.map(one => "{pick(gaps, edit rng)}{one}{pick(gaps, edit rng)}")
+  in_any_capitals("[&{spaced.join(",")}]", edit rng)
+}
