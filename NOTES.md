@@ -30,7 +30,8 @@
 - Specimens that have the same home in every tree share one box. How they're related to each other isn't shown.
 - At a fork, the branch with fewer species goes on top. Ties go by their first names, in byte order.
 - Every tree counts once, even if it repeats another. Branch lengths, labels on groups and weights such as `[&W 0.5]` are ignored.
-- `[&U]` or `[&R]` marks a tree if it's a comment of its own, in any capitals, anywhere before the tree's first parenthesis.
+- A mark may stand anywhere before the tree's first parenthesis, even before NEXUS's TREE. One after a semicolon belongs to the next tree. A tree of one species with no parentheses may be marked on either side.
+- In a comment, a brace or a double quote that's never closed makes the rest of it one item.
 - If a block sets `rooted` more than once, even in one command, a tree goes by the latest before it. `yes` or `no` may be in single quotes. `rooted` with no value is refused, and so is a value in double quotes that isn't closed before the next semicolon.
 - Doubtful roots are counted in the trees as they were written, before any specimen is cut out.
 - A NEXUS block with no `END;` is refused, since the file may have been cut short. So is a command with `#NEXUS` inside it. Whole files may be joined end to end.

@@ -78,6 +78,7 @@ A specimen's clades are counted in each tree, whether they're placed or not. So 
 A tree that its file says is unrooted is refused without `--outgroup`.
 
 - A tree's own mark comes first. `[&U]` or NEXUS's UTREE means unrooted, and `[&R]` means rooted. A tree with both kinds is unrooted.
+- A mark goes before the tree's first parenthesis, or between its last one and its semicolon. It may share its comment, as in `[&U,W=1]`: a comment that begins with `&` holds items, split at commas outside braces and double quotes. Capitals and spaces around an item don't matter.
 - A tree with no mark goes by `PROPERTIES rooted=no` or `rooted=yes`, which applies to the trees after it in that TREES block alone. Any other value for `rooted` is refused.
 
 Many programs write unrooted trees with no mark and three branches at the first fork. Rooted trees can look the same, so such a tree keeps its written root, and you're warned. A tree is doubtful if neither it nor its block says whether it's rooted, and its first fork has three or more branches. Parentheses around a single branch aren't a fork. When a run without `--outgroup` gives a result and any tree is doubtful, one line on standard error says how many are, and suggests `--outgroup`. The report, picture and exit code stay the same. An unmarked unrooted tree with a two-way first fork can't be noticed.

@@ -99,6 +99,7 @@ pub fn read_tree(edit input: Scanner) -> WrittenTree {
   rooting = read_marks(edit input)
 
   var leaves = List<Text>(), spans = List<Span>(), open = List<Size>()
+  var tail_start = input.offset()  // just past the latest closing parenthesis, if there is one
   loop {
     invariant can_go_on(spans, open, leaves.size)
 
@@ -110,6 +111,7 @@ pub fn read_tree(edit input: Scanner) -> WrittenTree {
     while open.last() is some(from) and eat(edit input, ")") {
       spans.push(Span { from, to: leaves.size })
       _ = open.pop()
+      tail_start = input.offset()
       skip_group_label(edit input)
       skip_length(edit input)
     }
@@ -119,7 +121,19 @@ pub fn read_tree(edit input: Scanner) -> WrittenTree {
   }
 
   if not eat(edit input, ";") { fail input.error("expected ; at the end of the tree") }
-  WrittenTree { leaves, spans, rooting }
+  last_marks = marks_in_tail(input.text_since(tail_start))
+  WrittenTree { leaves, spans, rooting: combine_marks(rooting, last_marks) }
+}
+
+// The tail of a tree may have a label and a length, with comments on either side of each.
+fn marks_in_tail(tail: Str) -> Rooting {
+  var input = scan.new(tail), marked = Rooting.unstated
+  while not input.is_at_end() {
+    marked = combine_marks(marked, read_marks(edit input))
+    if input.peek_byte() == '\'' { _ = read_label(edit input) } else { _ = input.next() }
+  }
+
+  marked
 }
 
 // The spans are nested, and will still be when the parentheses that are `open` have been closed.
@@ -135,18 +149,42 @@ spec fn can_go_on(spans: [Span], open: [Size], leaf_count: Int) -> Bool {
     }
 }
 
-// Skips spaces and comments, and returns what any `[&U]` or `[&R]` among them says.
+// Skips spaces and comments, and returns what any item `U` or `R` among them says.
 pub fn read_marks(edit input: Scanner) -> Rooting {
   var marked = Rooting.unstated
   while input.skip_to_token() == '[' {
     start = input.offset()
     skip_comment(edit input)
-    comment = input.text_since(start)
-    if comment.equals_no_case_ascii("[&U]") { marked = combine_marks(marked, :unrooted) }
-    if comment.equals_no_case_ascii("[&R]") { marked = combine_marks(marked, :rooted) }
+    for item in items_of(input.text_since(start)) {
+      if item == "u" { marked = combine_marks(marked, :unrooted) }
+      if item == "r" { marked = combine_marks(marked, :rooted) }
+    }
   }
 
   marked
+}
+
+// Splits a comment that begins with `&` at its commas outside braces and double quotes. Returns the
+// items in lower case, without the spaces around them.
+fn items_of(comment: Str) -> List<Text> {
+  body = comment.strip_prefix("[&")?.strip_suffix("]") else return []
+  var items = List<Str>(), start = 0, depth = 0, is_quoted = false
+  for at, byte in body.bytes {
+    match byte {
+      '"' => is_quoted = not is_quoted
+      _ if is_quoted => {}
+      '{' => depth += 1
+      '}' if depth > 0 => depth -= 1
+      ',' if depth == 0 => {
+        items.push(body[start..at])
+        start = at + 1
+      }
+      else => {}
+    }
+  }
+
+  items.push(body[start..])
+  items.map(item => item.trim().lower_ascii())
 }
 
 pub fn read_name(edit input: Scanner) -> Text {

@@ -52,6 +52,19 @@ test "a tree with both marks is unrooted" {
     == [:unrooted, :unrooted, :rooted, :unstated]
 }
 
+fn rooting_of(text: Str) -> Rooting { read_trees(text)[0].rooting }
+
+test rooting_of {
+  "[&R] (A,B) [&U];"   => :unrooted
+  "[&U] (A,B) [&R];"   => :unrooted
+  "(A,B)''[&R]:[a]1 ;" => :rooted
+  "A[&U];"             => :unrooted
+  "'A [&U] (x);';"     => :unstated
+  "(A,B); [&U] (A,B);" => :unstated
+  `[&x=},U] (A,B);`    => :unrooted
+  `[&U,x={"] (A,B);`   => :unrooted
+}
+
 fn is_doubtful(text: Str) -> Bool { read_trees(text)[0].has_doubtful_root() }
 
 test is_doubtful {

@@ -299,7 +299,7 @@ test "a tree is unrooted even if its mark comes before the equals sign" {
   expect read_trees("#NEXUS begin trees; tree t [&U] = (A,B,(C,D)); end;")[0].rooting == :unrooted
 }
 
-test "a mark counts just if it's a comment of its own, anywhere before the tree's branches" {
+test "a mark counts anywhere before the tree's branches, but not as part of a word or a note" {
   (comments, rooting) = each(
     ("[&U]", Rooting.unrooted),
     ("[&W 0.5] [&u][note]", Rooting.unrooted),
