@@ -1117,3 +1117,54 @@ test "a tree is unrooted if its mark has spaces or company, or comes last" with 
       == run_command("--outgroup A", input: "((A,B),(C,D));")
   })
 }
+
+test "trees with different weights give no result" with scenarios {
+  probabilities = """
+    #NEXUS
+    begin trees;
+    translate 1 A, 2 B, 3 C, 4 O;
+    tree tree_1 [p = 0.900, P = 0.900] = [&W 0.900000] (((1,2),3),4);
+    tree tree_2 [p = 0.060, P = 0.960] = [&W 0.060000] (((1,3),2),4);
+    tree tree_3 [p = 0.040, P = 1.000] = [&W 0.040000] ((1,3),(2,4));
+    end;
+
+    """
+  reason = "and weighted trees can't be counted"
+  with_tool(() => {
+    expect run_command("--outgroup O", input: probabilities)
+      == refusal(1, "tree 2 has weight 0.060000 but tree 1 has 0.900000, {reason}")
+    expect run_command("", input: "[&W 0.9]((A,B),C);" + "[&W 0.05]((A,C),B);".repeat(2))
+      == refusal(1, "tree 2 has weight 0.05 but tree 1 has 0.9, {reason}")
+    expect run_command("", input: "(A,B); [&W 1](A,B); [&W=1.0](A,B);")
+      == refusal(1, "tree 3 has weight 1.0 but tree 1 has 1, {reason}")
+  })
+}
+
+test "trees with equal weights count once each, and may use some of the listed species"
+    with scenarios {
+  input = """
+    #NEXUS
+    begin taxa; dimensions ntax=5; taxlabels New_specimen Allosaurus Troodon 5027 Velociraptor; end;
+    begin trees;
+    tree a = [&R] [&W 1/2] ((1,2),(3,5027));
+    tree b = [&set=\{A,U,B}, w=1/2 ] ((2,1),(4,3));
+    end;
+
+    """
+  expected = """
+    Consensus of 2 trees of 4 species
+    A group's number is how many trees have it. It needs 2 to be drawn (more than half).
+
+    [root]
+    ├─ [2]
+    │  ├─ 5027
+    │  └─ Troodon
+    └─ [2]
+       ├─ Allosaurus
+       └─ New specimen
+
+    """
+  with_tool(() => {
+    expect run_command("", input: input) == CommandResult { stdout: expected }
+  })
+}
