@@ -5,7 +5,9 @@ import ./diagram { Diagram, drawn_groups, keeping_faults, search_faults }
 import ./naming { named_diagram, some_taxa, write_taxa }
 import ./read_picture { read_picture }
 import ./read_report { read_report }
-import ./samples { Model, Sample, in_any_capitals, large_trees, pick, split_letters, write_trees }
+import ./samples {
+  Model, Sample, comment_with, in_any_capitals, large_trees, pick, split_letters, write_trees,
+}
 
 const three_trees = "(((A,B),C),(D,E));\n((E,D),(C,(B,A)));\n(((A,C),B),(D,E));\n"
 const only_svg = "pictures are saved as .svg, so give --out a name that ends in .svg"
@@ -1166,5 +1168,44 @@ test "trees with equal weights count once each, and may use some of the listed s
     """
   with_tool(() => {
     expect run_command("", input: input) == CommandResult { stdout: expected }
+  })
+}
+
+// Puts the weight at any place before the branches, and another where it doesn't count.
+fn weighted_tree(tree: Str, weight: Str, in_nexus: Bool, edit rng: random.Rng) -> Text {
+  item: Text = if weight.is_empty() {
+    ""
+  } else {
+    "W{pick([" ", "=", " = ", "\t"], edit rng)}{weight}"
+  }
+
+  var parts: List<Text> = ["[W 7]"]
+  if in_nexus { parts += [pick(["tree ", "utree "], edit rng), "t", "="] }
+  parts.insert(rng.below(parts.size + 1), comment_with(item, edit rng))
+  parts.join("") + tree.replace(")", pick([")", ")[&W 7]"], edit rng))
+}
+
+test "trees are counted just if their weights are all written alike" (
+  sample: Sample,
+  in_nexus: Bool,
+  seed: u32,
+) with scenarios {
+  var rng = random.new(seed)
+  choices = ["", "", "1", "1.0", "0.5", "1/2", "0.50", "0", "5e-1"]
+  (usual, other) = (pick(choices, edit rng), pick(choices, edit rng))
+  trees = sample.written().lines().map(tree => "{tree}")
+  weights = trees.map(_ => if rng.below(3) == 0 { other } else { usual })
+  var input = List
+    .filled_by(trees.size, at => weighted_tree(trees[at], weights[at], in_nexus, edit rng))
+    .join("\n")
+  if in_nexus { input = "#NEXUS begin trees; {input} end;" }
+
+  with_tool(() => {
+    outcome = run_command("--outgroup A", input: input)
+    if Set.of(weights.map(weight => if weight.is_empty() { "1" } else { weight })).size == 1 {
+      expect outcome == run_command("--outgroup A", input: sample.written())
+    } else {
+      expect outcome.exit_code == 1 and outcome.stdout == "" and outcome.stderr.contains("weight")
+    }
   })
 }
