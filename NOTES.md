@@ -21,6 +21,7 @@
 15. If none of the species that I keep would have been shown apart, the result is just as it is without `--keep`.
 16. No other species leaves the tree in a kept one's place.
 17. Where a TRANSLATE or TAXLABELS applies, each numbered tip gets a name from it, or the file is refused.
+18. Trees with different weights are never counted as equals.
 
 ## Other rules
 - Named specimens are cut out first. The search then takes out fewer than half of the species that remain.
@@ -29,7 +30,8 @@
 - At least one species has to stay in the tree.
 - Specimens that have the same home in every tree share one box. How they're related to each other isn't shown.
 - At a fork, the branch with fewer species goes on top. Ties go by their first names, in byte order.
-- Every tree counts once, even if it repeats another. Branch lengths, labels on groups and weights such as `[&W 0.5]` are ignored.
+- Every tree counts once, even if it repeats another. Branch lengths and labels on groups are ignored.
+- A weight needs a space or `=` after its `W`, and then a value, whose capitals don't matter. A tree with several different weights only matches trees with the same ones in the same order. Unequal weights are reported before a missing outgroup or a difference in species.
 - A mark may stand anywhere before the tree's first parenthesis, even before NEXUS's TREE. One after a semicolon belongs to the next tree. A tree of one species with no parentheses may be marked on either side.
 - In a comment, a brace or a double quote that's never closed makes the rest of it one item.
 - If a block sets `rooted` more than once, even in one command, a tree goes by the latest before it. `yes` or `no` may be in single quotes. `rooted` with no value is refused, and so is a value in double quotes that isn't closed before the next semicolon.

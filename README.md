@@ -88,6 +88,7 @@ Many programs write unrooted trees with no mark and three branches at the first 
 - A specimen is unstable if leaving it out of every tree raises the total of the drawn groups' counts. So a higher threshold can make many more specimens unstable, and a fossil that mostly stays put remains in the tree unless you name it.
 - With very few trees, the search can miss specimens that hide each other. Name your suspects with `--specimen`.
 - Trees with different species are refused, since a count "out of all the trees" would mislead.
+- Trees with different weights are refused, as in MrBayes's .trprobs files. A weight is an item such as `[&W 0.9]`, `[&W 1/2]` or `[&W=0.9]` before a tree's first parenthesis. Weights are compared as written and a missing one is `1`, so `0.5` differs from `1/2`. With equal weights, each tree counts once.
 - TNT's own format isn't read. Save its trees as Newick or NEXUS.
 - Names aren't read from a NEXUS DATA matrix. Numbered species need a TAXA block or TRANSLATE in their file to be shown by name, and are otherwise shown as numbers. Where a TRANSLATE or TAXLABELS applies, a number that they neither stand for nor list as a name is refused. A tree may use only some of the listed species.
 - A TAXA block is refused if its NTAX differs from its number of names, as when a space splits `New specimen` in two. Without NTAX, a split name can't be noticed, and the later species get the wrong names.

@@ -44,6 +44,7 @@ pub type Problem =
   | missing_species(tree: Int, name: Text)
   | unknown_species(name: Text)
   | no_root(tree: Int)
+  | unequal_weight(tree: Int, weight: Text, first_weight: Text)
 
 pub fn Problem.message(self) -> Text {
   match self {
@@ -52,6 +53,8 @@ pub fn Problem.message(self) -> Text {
     :extra_species(tree, name) => "tree {tree} has \"{name}\", which tree 1 lacks"
     :missing_species(tree, name) => "tree {tree} lacks \"{name}\", which tree 1 has"
     :no_root(tree) => "tree {tree} is marked as unrooted, so name a species with --outgroup"
+    :unequal_weight(tree, weight, first) =>
+      "tree {tree} has weight {weight} but tree 1 has {first}, and weighted trees can't be counted"
     :unknown_species(name) => "the trees have no species called \"{name}\""
   }
 }
@@ -148,7 +151,18 @@ pub fn Forest.of(written: [WrittenTree], outgroup_name: Str? = none) -> Forest {
     }
   }
 
+  // Trees with different weights are never counted as equals.
+  claim if succeeds {
+    every a in written {
+      every b in written { a.weight == b.weight }
+    }
+  }
+
   first = written.first() else fail Problem.no_trees
+  if written.find_where(tree => tree.weight != first.weight) is some(at) {
+    fail Problem.unequal_weight(at + 1, written[at].weight, first.weight)
+  }
+
   names = Set.of(first.leaves).keys().sorted()
   numbers = number_names(names)
   species = Group.of(List.filled_by(names.size, at => at))

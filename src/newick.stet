@@ -8,18 +8,22 @@ pub data Span { from: Size, to: Size }
 pub type Rooting = unstated | rooted | unrooted
 
 // What two marks on the same tree say together.
-pub table combine_marks(first: Rooting, second: Rooting) -> Rooting {
+table combine_marks(first: Rooting, second: Rooting) -> Rooting {
   :unrooted | _         => :unrooted
   _         | :unrooted => :unrooted
   :unstated | :unstated => :unstated
   _         | _         => :rooted
 }
 
+// What the comments outside a tree's parentheses say. Each different weight is listed once.
+pub data Marks { rooting: Rooting = :unstated, weights: List<Text> = [] }
+
 // A tree as the file has it, with its leaves in the order that they were written.
 pub type WrittenTree {
   pub leaves: List<Text>,
   pub readonly spans: List<Span>,
   pub rooting: Rooting = :unstated,
+  pub readonly weight: Text = default_weight,  // as it was written, but in lower case
 }
   claim are_nested(@spans)
 
@@ -82,6 +86,7 @@ spec fn WrittenTree.part_at_first_fork(self, a: Int, b: Int) -> Bool {
 
 pub const runaway_quote = "this quote runs on over a tree"
 pub const control_in_name = "this name has a control character in it"
+const default_weight = "1"
 const word_ends = ascii_set("()[]',:; \t\r\n")
 
 // Reads every tree in the text. Fails with a `scan.ParseError`.
@@ -95,8 +100,9 @@ pub fn read_trees(text: Str) -> List<WrittenTree> {
 pub fn has_more(take input: Scanner) -> Bool { next_byte(edit input) is not none }
 
 // Reads one tree and its semicolon. It doesn't recurse, so a tree may be of any depth.
-pub fn read_tree(edit input: Scanner) -> WrittenTree {
-  rooting = read_marks(edit input)
+// `marks` has any that were read before the call.
+pub fn read_tree(edit input: Scanner, take marks: Marks = Marks {}) -> WrittenTree {
+  read_marks(edit input, edit marks)
 
   var leaves = List<Text>(), spans = List<Span>(), open = List<Size>()
   var tail_start = input.offset()  // just past the latest closing parenthesis, if there is one
@@ -121,19 +127,23 @@ pub fn read_tree(edit input: Scanner) -> WrittenTree {
   }
 
   if not eat(edit input, ";") { fail input.error("expected ; at the end of the tree") }
-  last_marks = marks_in_tail(input.text_since(tail_start))
-  WrittenTree { leaves, spans, rooting: combine_marks(rooting, last_marks) }
+  WrittenTree {
+    leaves,
+    spans,
+    rooting: combine_marks(marks.rooting, marks_in_tail(input.text_since(tail_start)).rooting),
+    weight: if marks.weights.is_empty() { default_weight } else { marks.weights.join(" and ") },
+  }
 }
 
 // The tail of a tree may have a label and a length, with comments on either side of each.
-fn marks_in_tail(tail: Str) -> Rooting {
-  var input = scan.new(tail), marked = Rooting.unstated
+fn marks_in_tail(tail: Str) -> Marks {
+  var input = scan.new(tail), marks = Marks {}
   while not input.is_at_end() {
-    marked = combine_marks(marked, read_marks(edit input))
+    read_marks(edit input, edit marks)
     if input.peek_byte() == '\'' { _ = read_label(edit input) } else { _ = input.next() }
   }
 
-  marked
+  marks
 }
 
 // The spans are nested, and will still be when the parentheses that are `open` have been closed.
@@ -149,19 +159,24 @@ spec fn can_go_on(spans: [Span], open: [Size], leaf_count: Int) -> Bool {
     }
 }
 
-// Skips spaces and comments, and returns what any item `U` or `R` among them says.
-pub fn read_marks(edit input: Scanner) -> Rooting {
-  var marked = Rooting.unstated
+// Skips spaces and comments, and adds any `U`, `R` or weight among their items to `marks`.
+pub fn read_marks(edit input: Scanner, edit marks: Marks) {
   while input.skip_to_token() == '[' {
     start = input.offset()
     skip_comment(edit input)
     for item in items_of(input.text_since(start)) {
-      if item == "u" { marked = combine_marks(marked, :unrooted) }
-      if item == "r" { marked = combine_marks(marked, :rooted) }
+      if item == "u" { marks.rooting = combine_marks(marks.rooting, :unrooted) }
+      if item == "r" { marks.rooting = combine_marks(marks.rooting, :rooted) }
+      if weight_in(item) is some(weight) { marks.weights.push_unique(weight) }
     }
   }
+}
 
-  marked
+// Returns the value of an item such as `w 1/2` or `w=0.9`.
+fn weight_in(item: Str) -> Text? {
+  rest = try item.strip_prefix("w")
+  value = rest.trim_start().trim_prefix("=").trim_start()
+  if value == rest or value.is_empty() { none } else { value }
 }
 
 // Splits a comment that begins with `&` at its commas outside braces and double quotes. Returns the

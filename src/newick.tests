@@ -65,6 +65,16 @@ test rooting_of {
   `[&U,x={"] (A,B);`   => :unrooted
 }
 
+fn weight_of(text: Str) -> Text { read_trees(text)[0].weight }
+
+test weight_of {
+  "[&W 1E-3] (A,B);"             => "1e-3"
+  "[&W 2][&w=2] (A,B);"          => "2"
+  "[&W 2,W 3] (A,B);"            => "2 and 3"
+  "[&W,W=,W2=5,weight=2] (A,B);" => "1"
+  "([&W 2]A,B)[&W 2];"           => "1"
+}
+
 fn is_doubtful(text: Str) -> Bool { read_trees(text)[0].has_doubtful_root() }
 
 test is_doubtful {

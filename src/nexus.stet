@@ -1,6 +1,6 @@
 // Reads the trees in a NEXUS file, such as PAUP* and MrBayes write, and skips everything else.
 import scan { Scanner }
-import ./newick { Rooting, WrittenTree, combine_marks, eat, read_label, read_marks, read_name }
+import ./newick { Marks, Rooting, WrittenTree, eat, read_label, read_marks, read_name }
 
 const keyword_letters = ascii_set_where(c => c.is_letter() or c.is_digit() or c is '_' | '#')
 const tree_name_ends = ascii_set("=;['")
@@ -27,7 +27,8 @@ pub fn read_trees(text: Str) -> List<WrittenTree> {
   var taxa_blocks = List<TaxaBlock>()  // those of the current file, since several may be joined
   var taxa: NameList? = none, translation: NameList? = none, block_rooting = Rooting.unstated
   while newick.has_more(input) {
-    marked = read_marks(edit input)
+    var marks = Marks {}
+    read_marks(edit input, edit marks)
     start = input.offset()
     match (block[..], input.eat_while(keyword_letters).lower_ascii()[..]) {
       ("", "#nexus") => {
@@ -47,9 +48,11 @@ pub fn read_trees(text: Str) -> List<WrittenTree> {
       ("trees", "translate") => translation = read_translation(edit input)
       ("trees", "properties") => read_properties(edit input, edit block_rooting)
       ("trees", "tree") =>
-        trees.push(read_tree(edit input, translation, taxa, block_rooting, marked))
-      ("trees", "utree") =>
-        trees.push(read_tree(edit input, translation, taxa, block_rooting, marked: :unrooted))
+        trees.push(read_tree(edit input, translation, taxa, block_rooting, marks))
+      ("trees", "utree") => {
+        marks.rooting = :unrooted
+        trees.push(read_tree(edit input, translation, taxa, block_rooting, marks))
+      }
       ("", "begin") => {
         block = read_label(edit input).lower_ascii()
         if block == "taxa" { taxa_blocks.push(TaxaBlock {}) }
@@ -90,7 +93,7 @@ fn read_tree(
   translation: NameList?,
   taxa: NameList?,
   block_rooting: Rooting,
-  take marked: Rooting,
+  take marks: Marks,
 ) -> WrittenTree {
   // Where names are listed, no species is called by a number that isn't one of them.
   claim if succeeds and (translation is not none or taxa is not none) {
@@ -100,7 +103,7 @@ fn read_tree(
   }
 
   loop {
-    marked = combine_marks(marked, read_marks(edit input))
+    read_marks(edit input, edit marks)
     if input.eat("=") { break }
     match input.peek_byte() {
       none | some(';') => fail input.error("expected = after the tree's name")
@@ -110,9 +113,8 @@ fn read_tree(
   }
 
   start = input.offset()
-  var tree = newick.read_tree(edit input)
-  marked = combine_marks(marked, tree.rooting)
-  tree.rooting = if marked == :unstated { block_rooting } else { marked }
+  var tree = newick.read_tree(edit input, marks)
+  if tree.rooting == :unstated { tree.rooting = block_rooting }
   for edit leaf in tree.leaves {
     if (translation?.by_key.get(leaf) else taxa?.by_key.get(leaf)) is some(name) {
       leaf = name
