@@ -1209,3 +1209,45 @@ test "trees are counted just if their weights are all written alike" (
     }
   })
 }
+
+test "two fossils that trade places are both shown apart" with scenarios {
+  first = "(((((X,A),B),C),D),((((Y,E),F),G),H));\n"
+  second = "(((((Y,A),B),C),D),((((X,E),F),G),H));\n"
+  expected = """
+    Consensus of 200 trees of 10 species
+    A group's number is how many trees have it. It needs 101 to be drawn (more than half).
+    The counts leave out 2 specimens. That gives 6 groups, against 0 with every species in.
+
+    [root]
+    ├─ [200]
+    │  ├─ D
+    │  └─ [200]
+    │     ├─ C
+    │     └─ [200]
+    │        ├─ A
+    │        └─ B
+    └─ [200]
+       ├─ H
+       └─ [200]
+          ├─ G
+          └─ [200]
+             ├─ E
+             └─ F
+
+    Possible homes of X:
+      100 of 200  beside A
+      100 of 200  beside E
+
+    Possible homes of Y:
+      100 of 200  beside A
+      100 of 200  beside E
+
+    """
+  with_tool(() => {
+    expect run_command("", input: "{first}{second}".repeat(100))
+      == CommandResult { stdout: expected }
+
+    strict = run_command("-t 100", input: first.repeat(190) + second.repeat(10))
+    expect read_report(strict.stdout).specimens() == "XY"
+  })
+}
