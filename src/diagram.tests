@@ -1,5 +1,5 @@
 // What a reader should see, worked out from the plain trees. It shares no code with the program.
-import ./samples { Model, split_letters }
+import ./samples { Model, pairs_of, split_letters }
 
 // The label is a species' name or a group's count, and the root has none. The top branch is first.
 // `clades` has the names on the branch, such as "Abidae (3)".
@@ -106,6 +106,16 @@ pub fn search_faults(trees: [Model], named: Str, aside: Str, percent: Int) -> Li
   }
 
   faults
+}
+
+// Lists the pairs that would make the result clearer by leaving too, if the limit has room for them.
+pub fn missed_pairs(trees: [Model], aside: Str, percent: Int) -> List<Text> {
+  species = trees[0].leaves()
+  if 2 * (aside.char_count() + 2) >= species.size { return [] }
+
+  reached = clarity(trees, aside, percent)
+  pairs_of(species.filter(name => not aside.contains(name)))
+    .filter(pair => clarity(trees, aside + pair, percent) > reached)
 }
 
 // Lists what's wrong with taking out those that are `aside` when some species are `kept`. `usual`

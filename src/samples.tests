@@ -94,6 +94,32 @@ pub fn Sample.models(self) -> List<Model> {
 
 pub fn split_letters(names: Str) -> List<Text> { names.chars.map(letter => "{letter}") }
 
+pub fn pairs_of(names: [Text]) -> List<Text> {
+  List.filled_by(names.size, at => names[at + 1..].map(other => names[at] + other)).flat_map(row => row)
+}
+
+// The sample's trees, and as many more. In each, some pairs of species may have traded places.
+pub fn Sample.trading_models(self) -> List<Model> {
+  var rng = random.new(@seed), species = @models()[0].leaves()
+  rng.shuffle(edit species)
+  traders = species.first_items(2 + 2 * rng.below(3))
+  (@models() + @models()).map(tree => {
+    var traded = tree
+    for at in 1..traders.size by 2 {
+      if rng.below(2) == 0 { traded = traded.trading(traders[at - 1], traders[at]) }
+    }
+
+    traded
+  })
+}
+
+pub fn Model.trading(self, a: Str, b: Str) -> Model {
+  match self {
+    :leaf(name) => :leaf(if name == a { b } else if name == b { a } else { name })
+    :fork(children) => :fork(children.map(child => child.trading(a, b)))
+  }
+}
+
 // Makes trees of any size, in which four species move. Chinese characters serve as the letters.
 pub fn large_trees(seed: u32, tree_count: Size, species_count: u8) -> List<Model> {
   var rng = random.new(seed)

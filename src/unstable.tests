@@ -1,5 +1,5 @@
-import ./diagram { clarity, keeping_faults, search_faults }
-import ./samples { Sample, forest_of, group_of, letters }
+import ./diagram { clarity, keeping_faults, missed_pairs, search_faults }
+import ./samples { Sample, forest_of, group_of, letters, write_trees }
 
 fn found(text: Str, threshold: Threshold = 50) -> Text {
   trees = forest_of(text)
@@ -63,6 +63,19 @@ test "no one species is wrongly in or out" (sample: Sample) {
   percent = each(50, 70, 100)
   aside = found(sample.written(), Threshold.units(percent * 10_000))
   expect search_faults(sample.models(), "", aside, percent) == []
+}
+
+test "the search doesn't stop while one or two more species blur the result, in any order" (
+  sample: Sample,
+  order: u32,
+) {
+  trees = if each(true, false) { sample.trading_models() } else { sample.models() }
+  percent = each(50, 70, 100)
+  threshold = Threshold.units(percent * 10_000)
+  aside = found(write_trees(trees), threshold)
+  expect missed_pairs(trees, aside, percent) == []
+  expect search_faults(trees, "", aside, percent) == []
+  expect found(write_trees(trees, order), threshold) == aside
 }
 
 test "a census that's cut twice is as clear as the plain trees" (
