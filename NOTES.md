@@ -22,9 +22,10 @@
 16. No other species leaves the tree in a kept one's place.
 17. Where a TRANSLATE or TAXLABELS applies, each numbered tip gets a name from it, or the file is refused.
 18. Trees with different weights are never counted as equals.
+19. Without `--keep`, the search never stops while leaving out one or two more species, within its limit, would raise the total of the counts.
 
 ## Other rules
-- Named specimens are cut out first. The search then takes out fewer than half of the species that remain.
+- Named specimens are cut out first. The search then takes out fewer than half of the species that remain. It tries pairs only when it finds nothing else to gain.
 - The search runs as if nothing were kept. If it finds a kept species, the others that it found go back one at a time, in byte order, unless that would blur the result. One that went back comes out again if it then blurs the result.
 - A name that the trees lack is reported before a species that's given to both `--keep` and `--specimen`. Among several such mistakes in `--keep`, the first in byte order is reported.
 - At least one species has to stay in the tree.

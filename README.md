@@ -86,7 +86,7 @@ Many programs write unrooted trees with no mark and three branches at the first 
 ## Limits
 
 - A specimen is unstable if leaving it out of every tree raises the total of the drawn groups' counts. So a higher threshold can make many more specimens unstable, and a fossil that mostly stays put remains in the tree unless you name it.
-- With very few trees, the search can miss specimens that hide each other. Name your suspects with `--specimen`.
+- The search takes out fewer than half of the species. Within that limit, it goes on while leaving out one or two more would raise the total, so it finds two fossils that trade places. It can miss three or more that hide each other. Name your suspects with `--specimen`.
 - Trees with different species are refused, since a count "out of all the trees" would mislead.
 - Trees with different weights are refused, as in MrBayes's .trprobs files. A weight is an item such as `[&W 0.9]`, `[&W 1/2]` or `[&W=0.9]` before a tree's first parenthesis. Weights are compared as written and a missing one is `1`, so `0.5` differs from `1/2`. With equal weights, each tree counts once.
 - TNT's own format isn't read. Save its trees as Newick or NEXUS.
@@ -121,10 +121,10 @@ One thing is proved of a refusal: a run that refuses `--out` creates no file and
 - **Reading the file:** Newick and NEXUS, by examples, with damaged input and on generated trees. That includes what the marks and PROPERTIES say of each tree's root, and the names that NEXUS's numbers stand for. One NEXUS file is tried with a slip at every place, and is always refused or read with all its trees. All that's proved of it is that the pairs of parentheses never cross.
 - **Reading the clades,** by examples of each mistake, with damaged input and on generated definitions.
 - **Showing the clades.** On generated trees and definitions, the text and the SVG are read back and compared with a plain model. That covers the order of the names, their use in homes, and that naming changes no choice of specimens. With long names on every fork, no text touches other text, a badge or a branch, or is cut off, going by Helvetica's widths.
-- **Which specimens the search finds,** and that it finds any. Against a plain model, at thresholds from 50 to 100: putting back any one that it found lowers the total of the groups' counts, and taking out one more doesn't raise it, while those that are out remain a minority. The search doesn't try every combination, so a better one may exist.
+- **Which specimens the search finds,** and that it finds any. Against a plain model, at thresholds from 50 to 100: putting back any one that it found lowers the total of the groups' counts, and taking out one or two more doesn't raise it, while those that are out remain a minority. The generated trees include species that trade places, and what each pair would gain is compared with the model too. The search doesn't try every combination, so a better one may exist.
 - **Which other specimens stay out when the search finds a kept species.** Against a plain model: each is out just if it would blur the result, and they all stay out if each of them would. With `--keep`, the text and the SVG are also read back and compared with the model, and the order of the options changes nothing.
 - **The text and the picture.** The command is run on generated trees, with and without named specimens and an outgroup, and on a few with up to 131 species or 70 trees. Its text and its SVG are read back and compared with the model's ladder, counts, boxes and homes. The SVG is read by position, so a name, count, badge or dashed line on the wrong branch is caught. No test renders it, and the width of its text is an estimate.
 - **On generated trees:** that no branches cross, that no badges or boxes overlap, that no name is cut off, that the warning is printed when it's due and changes neither the result nor the exit code, and that reordering branches or trees leaves the output the same to the byte.
-- **By examples:** the wording, the error messages and exit codes, that `--out` spares the trees and the clades, and refuses just the listed endings, and that a file is saved whole or not at all. A script runs the built program on 1,000 trees of 305 species.
+- **By examples:** the wording, the error messages and exit codes, that `--out` spares the trees and the clades, and refuses just the listed endings, and that a file is saved whole or not at all. A script runs the built program on 1,000 trees of 305 species, and on 600 trees in which ten pairs of fossils trade places.
 
 Checked on every run: at least one species stays in the tree.

@@ -108,7 +108,8 @@ pub fn search_faults(trees: [Model], named: Str, aside: Str, percent: Int) -> Li
   faults
 }
 
-// Lists the pairs that would make the result clearer by leaving too, if the limit has room for them.
+// Lists the pairs that would make the result clearer by leaving too, if the limit has room for
+// them.
 pub fn missed_pairs(trees: [Model], aside: Str, percent: Int) -> List<Text> {
   species = trees[0].leaves()
   if 2 * (aside.char_count() + 2) >= species.size { return [] }

@@ -104,6 +104,17 @@ pub fn Group.has_any(self, other: Group) -> Bool {
 
 pub fn Group.count(self) -> Int { @words.sum(word => Int(word.count_ones())) }
 
+// Whether at most `limit` species are in just one of the two groups.
+pub fn Group.differs_by_at_most(self, limit: Int, other: Group) -> Bool {
+  var count = 0
+  for at in 0..max(@words.size, other.words.size) {
+    count += Int((@word(at) ^ other.word(at)).count_ones())
+    if count > limit { return false }
+  }
+
+  true
+}
+
 // Returns the species in ascending order.
 pub fn Group.members(self) -> List<Species> {
   claim every species: Species { result.has(species) == @has(species) }

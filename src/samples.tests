@@ -95,7 +95,9 @@ pub fn Sample.models(self) -> List<Model> {
 pub fn split_letters(names: Str) -> List<Text> { names.chars.map(letter => "{letter}") }
 
 pub fn pairs_of(names: [Text]) -> List<Text> {
-  List.filled_by(names.size, at => names[at + 1..].map(other => names[at] + other)).flat_map(row => row)
+  List
+    .filled_by(names.size, at => names[at + 1..].map(other => names[at] + other))
+    .flat_map(row => row)
 }
 
 // The sample's trees, and as many more. In each, some pairs of species may have traded places.

@@ -8,6 +8,7 @@ import parallel
 import ./consensus { Threshold }
 import ./forest { Forest, is_informative }
 import ./groups { Group }
+import ./pairs
 
 // Which trees have each group. This is much smaller than the trees, since they share most groups.
 type Census { species: Group, tree_count: Size, needed: Int, trees_with: Map<Group, BitSet> }
@@ -59,17 +60,38 @@ fn improve(census: Census, aside: Group, limit: Int) -> Group? {
   claim if aside.count() <= limit and result is some(better) { better.count() <= limit }
 
   current = census.without(aside)
-  suspects = current.suspects(limit - aside.count())
-  worst = try suspects.max_by(suspect => suspect.gain)
+  room = limit - aside.count()
+  suspects = current.suspects(room)
+  if suspects.max_by(suspect => suspect.gain) is some(worst) {
+    members = suspects.map(suspect => suspect.members)
+    if clearer_choice(census, aside, worst.members, members, limit) is some(better) {
+      return better
+    }
+  }
 
-  // Specimens that jump across the same branches hide each other: nothing is gained until they're
-  // all gone. So besides the worst suspect alone, try as many as the limit allows.
+  // No one species is worth leaving out. But two that trade places aren't even suspects.
+  if room < 2 { return none }
+  blurring = current.blurring_pairs()
+  clearer_choice(census, aside, try blurring.first(), blurring, limit)
+}
+
+// Specimens that jump across the same branches hide each other: nothing is gained until they're
+// all gone. So besides the worst suspect alone, this tries as many as the limit allows.
+fn clearer_choice(
+  census: Census,
+  aside: Group,
+  worst: Group,
+  suspects: [Group],
+  limit: Int,
+) -> Group? {
+  claim if aside.count() <= limit and result is some(better) { better.count() <= limit }
+
   choices = [
-    try_leaving_out(census, aside, [worst.members], limit),
-    try_leaving_out(census, aside, suspects.map(suspect => suspect.members), limit),
+    try_leaving_out(census, aside, [worst], limit),
+    try_leaving_out(census, aside, suspects, limit),
   ]
   best = try choices.max_by(choice => (census.without(choice).clarity(), -choice.count()))
-  if census.without(best).clarity() > current.clarity() { best } else { none }
+  if census.without(best).clarity() > census.without(aside).clarity() { best } else { none }
 }
 
 // Leaves out the suspects that fit, in order, and then puts back all that do no harm.
@@ -174,4 +196,10 @@ fn Census.suspects(self, room: Int) -> List<Suspect> {
   tested
     .filter(suspect => suspect.relief > 0 or suspect.gain > 0)
     .sorted_by(suspect => (-suspect.relief / suspect.members.count(), suspect.members))
+}
+
+// The pair that gains the most is first. Ties go by the members, as for suspects.
+fn Census.blurring_pairs(self) -> List<Group> {
+  gains = pairs.gains(@trees_with, @species, @needed)
+  gains.keys().sorted_by(pair => (-gains[pair], pair))
 }

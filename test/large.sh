@@ -44,3 +44,23 @@ grep -qx '  1000 of 1000  Node270' listed
 
 "$PROGRAM" trees --clades clades -o named.svg
 test "$(sed -n '/<g id="clades"/,/<\/g>/p' named.svg | grep -c '<text')" = 300
+
+# In 600 trees of 200 species, each of ten ladders has two fossils that trade its top and bottom.
+awk 'BEGIN {
+  for (tree = 0; tree < 600; tree++) {
+    whole = ""
+    for (l = 0; l < 10; l++) {
+      traded = int(tree / (l + 1)) % 2
+      text = (traded ? "X" : "Y") l
+      for (s = 0; s < 18; s++) text = "(" text ",S" l "." s ")"
+      text = "(" text "," (traded ? "Y" : "X") l ")"
+      whole = l ? "(" whole "," text ")" : text
+    }
+
+    print whole ";"
+  }
+}' > trading
+
+"$PROGRAM" trading > traded
+test "$(grep -c '^Possible homes of [XY][0-9]:$' traded)" = 20
+test "$(grep -c '\[600\]$' traded)" = 178

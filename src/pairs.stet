@@ -1,0 +1,110 @@
+// Finds the pairs of species that blur the consensus together, as when two fossils trade places.
+//
+// Counting the groups afresh without each pair would take far too long. But cutting out two species
+// only merges groups that differ in nothing else, and so at most four. If the merged group is
+// drawn, the commonest of them had a quarter of the trees that it needs. Few groups are that
+// common, and only a few species matter to each.
+import bitset { BitSet }
+import parallel
+import ./forest { is_informative }
+import ./groups { Group, Species }
+
+type Entry { group: Group, trees: BitSet }
+
+// The groups are ranked, with the commonest first.
+type Ranking { entries: List<Entry>, species: Group, species_count: Int, needed: Int }
+
+// At most two species, in ascending order. Taking a Group apart would be too slow.
+type Cut = List<Species>
+
+// A group's rank, and the ranks of the groups that merge with it when all of a cut's species go.
+type Neighborhood { rank: Size, neighbors: Map<Cut, Size> }
+
+// Returns each pair whose absence raises the total of the drawn groups' counts, and by more than
+// the sum of what its two species do singly. Each comes with that gain. So where no one species
+// gains anything, these are all the pairs that do.
+pub fn gains(trees_with: Map<Group, BitSet>, species: Group, needed: Int) -> Map<Group, Int> {
+  var entries = trees_with.map((group, trees) => Entry { group, trees })
+  entries.sort_by_int(entry => -entry.trees.count())
+  common_count = entries.count(entry => 4 * entry.trees.count() >= needed)
+  ranking = Ranking { entries, species, species_count: species.count(), needed }
+
+  var totals = Map<Cut, Int>()
+  for effects in parallel.filled_by(common_count, rank => ranking.effects_on(rank)) {
+    for cut, effect in effects { totals.get_or_insert(cut, 0) += effect }
+  }
+
+  var found = Map<Group, Int>()
+  for cut, extra in totals {
+    if cut.size != 2 or extra <= 0 { continue }
+    gain = extra + sum_singly(cut, totals)
+    if gain > 0 { found[Group.of(cut)] = gain }
+  }
+
+  found
+}
+
+// A cut that isn't among the `effects` has none.
+fn sum_singly(pair: [Species], effects: Map<Cut, Int>) -> Int {
+  (effects.get(pair[..1]) else 0) + (effects.get(pair[1..]) else 0)
+}
+
+// Returns what cutting out each species adds to this group's share of the total, and what each pair
+// adds beyond its two species.
+fn Ranking.effects_on(self, rank: Size) -> Map<Cut, Int> {
+  group = @entries[rank].group
+  near = @neighborhood(rank)
+
+  // A species matters alone if it's all that sets a neighbor apart, or if the group has so few
+  // species in or outside it that cutting out two could leave it saying nothing.
+  var pivots = Set.of(near.neighbors.keys().filter(cut => cut.size == 1).map(cut => cut[0]))
+  for side in [group, @species.without(group)] {
+    if side.count() <= 3 { pivots.extend(side.members()) }
+  }
+
+  var pairs = Set.of(near.neighbors.keys().filter(cut => cut.size == 2))
+  before = @share(near, [])
+  var effects = Map<Cut, Int>()
+  for one in pivots {
+    effects[[one]] = @share(near, [one]) - before
+    for other in pivots {
+      if one < other { pairs.add([one, other]) }
+    }
+  }
+
+  for pair in pairs {
+    extra = @share(near, pair) - before - sum_singly(pair, effects)
+    if extra != 0 { effects[pair] = extra }
+  }
+
+  effects
+}
+
+fn Ranking.neighborhood(self, rank: Size) -> Neighborhood {
+  group = @entries[rank].group
+  var neighbors = Map<Cut, Size>()
+  for other_rank, other in @entries {
+    if other_rank != rank and group.differs_by_at_most(2, other.group) {
+      difference = group.without(other.group).union(other.group.without(group))
+      neighbors[difference.members()] = other_rank
+    }
+  }
+
+  Neighborhood { rank, neighbors }
+}
+
+// Returns what a group adds to the total after a cut. Of the groups that
+// then merge, the first in rank gets the whole count.
+fn Ranking.share(self, near: Neighborhood, cut: [Species]) -> Int {
+  entry = @entries[near.rank]
+  if not is_informative(entry.group.without(Group.of(cut)), @species_count - cut.size) { return 0 }
+
+  var trees = copy entry.trees
+  for part in [cut.first_items(1), cut.last_items(1), cut] {
+    rank = near.neighbors.get(part) else continue
+    if rank < near.rank { return 0 }
+    trees.add_all(@entries[rank].trees)
+  }
+
+  if trees.count() >= @needed { trees.count() } else { 0 }
+}
