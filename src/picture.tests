@@ -39,6 +39,31 @@ test "a specimen is outside the tree, with a dashed line and a count for each ho
   expect layer(image, "dashes").count("<path") == 2
 }
 
+// Each of these specimens is beside Z in one tree, and beside a species of its own in two.
+fn drawn_with_boxes(count: Size) -> Text {
+  (specimens, hosts) = (split_letters("IHGFEDCBA"[..count]), split_letters("JKLMNOPQR"[..count]))
+  apart = List.filled_by(count, at => "({specimens[at]},{hosts[at]})").join(",")
+  together = "({hosts.join(",")},(({specimens.join(",")}),Z));"
+  drawn("({apart},Z);".repeat(2) + together, specimens.join(""))
+}
+
+test "with nine boxes, a letter says whose each badge is" {
+  image = drawn_with_boxes(9)
+  expect texts(image, "specimens")[..6]
+    == ["i", "A", "2 possible homes", "h", "B", "2 possible homes"]
+  expect texts(image, "homes").sorted() == split_letters("abcdefghi").flat_map(letter => {
+    badges: List<Text> = ["{letter} 1", "{letter} 2"]
+    badges
+  })
+}
+
+test "letters are printed and explained from the seventh box on" {
+  count = each(1..=9)
+  image = drawn_with_boxes(count)
+  expect image.contains("letter") == (count >= 7)
+  expect texts(image, "homes").has(if count >= 7 { "a 2" } else { "2" })
+}
+
 test "a hollow badge is explained if there is one" {
   expect drawn("((A,B,X),C);", "X").contains("hollow")
   expect not drawn("(((A,B),X),C);", "X").contains("hollow")
