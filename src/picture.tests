@@ -1,8 +1,8 @@
 import ./definitions
 import ./diagram { Diagram }
 import ./naming { Taxon, some_taxa, write_taxa }
-import ./read_picture { clipped_names, read_picture, unreadable_texts }
-import ./samples { Sample, forest_of, group_of, split_letters }
+import ./read_picture { clipped_names, read_picture, unreadable_badges, unreadable_texts }
+import ./samples { Sample, forest_of, group_of, large_trees, split_letters, write_trees }
 
 fn drawn(text: Str, specimens: Str = "") -> Text {
   trees = forest_of(text)
@@ -142,4 +142,16 @@ test "clades' names are never crossed, overlapped or cut off" (
   clades = write_taxa(taxa.map(taxon => Taxon { ..taxon, name: "{taxon.name}{padding}" }))
   expect unreadable_texts(drawn_with_clades(clades, sample.written(), sample.some_species(choice)))
     == []
+}
+
+test "however many boxes there are, each badge can be read and traced to its own in print" {
+  specimen_count = each(5, 6, 7, 8, 14, 30, 70)
+  trees = large_trees(each(1, 2, 3), each(3, 12), u8(specimen_count + 20))
+  aside = trees[0].leaves()[..specimen_count].join("")
+  image = drawn(write_trees(trees), aside)
+  expect read_picture(image) == Diagram.of(trees, aside)
+  expect unreadable_badges(image) == []
+
+  clade = "Clade = {trees[0].leaves().last_items(2).join(",")}"
+  expect unreadable_texts(drawn_with_clades(clade, write_trees(trees), aside)) == []
 }

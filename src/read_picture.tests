@@ -2,6 +2,7 @@
 // in. It panics if a label, a badge or a dashed line doesn't belong to exactly one thing.
 import ./diagram { Diagram, Twig }
 import ./read_report { read_place }
+import ./samples { split_letters }
 
 // A tag with its attributes, and the text that follows it.
 type Element { tag: Text, text: Text }
@@ -101,6 +102,7 @@ pub fn read_picture(image: Str) -> Diagram {
   badges = elements(image, "homes", "rect")
   if dashes.size != badges.size { panic("a dashed line has no badge, or a badge has no line") }
 
+  boxes = read_boxes(image)
   var homes = List<Text>()
   for at, badge in badges {
     x = badge.number("x") + badge.number("width") / 2
@@ -109,12 +111,21 @@ pub fn read_picture(image: Str) -> Diagram {
     dash = only(dashes.filter(dash => dash.numbers("d")[6..] == [x, y]))
     is_solid = badge.attribute("fill") == badge.attribute("stroke")
     place = "{if is_solid { "beside" } else { "within" }} {twig(line, lines, labels).letters()}"
-    home = "{specimens_at(dash, badge, image)} {place}"
+
+    // In print, only its color and any letter say whose a badge is.
+    (before, count) = only(texts_on(badge, image, "homes")).cut(' ')
+    letter = if count is none { "" } else { before }
+    box = only(
+      boxes.filter(box => box.card.attribute("fill") == badge.attribute("stroke") and box.letter == letter)
+    )
+    check_dash(dash, box, dashes)
+
+    home = "{box.names} {place}"
     if read_tooltip(elements(image, "homes", "title")[at].text, tree) != home {
       panic("a badge's tooltip names another home")
     }
 
-    homes.push("{home} {only(texts_on(badge, image, "homes"))}")
+    homes.push("{home} {count else before}")
   }
 
   unplaced = read_lists(clade_texts(image, "unplaced").map(text => text.text))
@@ -210,8 +221,7 @@ fn Line.areas(self) -> List<Area> {
 pub fn unreadable_texts(image: Str) -> List<Text> {
   var texts = List<(Text, Area)>()
   for layer in ["species", "counts", "specimens", "clades", "specimen-clades", "unplaced"] {
-    tag = image.cut_text("<g id=\"{layer}\"").1 else panic("the image lacks a layer")
-    font_size = Element { tag, text: "" }.number("font-size")
+    font_size = font_size_of(image, layer)
     texts += elements(image, layer, "text").map(text => (text.text, text.text_area(font_size)))
   }
 
@@ -227,6 +237,28 @@ pub fn unreadable_texts(image: Str) -> List<Text> {
         or cards.any(card => card.meets(area) and not card.holds(area))
     )
     .map(text => text.0)
+}
+
+// Lists the texts of the badges that are too small for them, or that touch another badge or a box.
+pub fn unreadable_badges(image: Str) -> List<Text> {
+  badges = elements(image, "homes", "rect").map(badge => badge.area())
+  shapes = badges + elements(image, "specimens", "rect").map(card => card.area())
+  var found = List<Text>()
+  for at, text in elements(image, "homes", "text") {
+    area = text.text_area(font_size_of(image, "homes"))
+    half = (area.right - area.left).ceil_div(2)
+    centered = Area { ..area, left: area.left - half, right: area.left + half }
+    if not badges[at].holds(centered) or shapes.count(shape => shape.meets(badges[at])) > 1 {
+      found.push(text.text)
+    }
+  }
+
+  found
+}
+
+fn font_size_of(image: Str, layer: Str) -> Int {
+  tag = image.cut_text("<g id=\"{layer}\"").1 else panic("the image lacks a layer")
+  Element { tag, text: "" }.number("font-size")
 }
 
 // The picture's edges, in the tree's coordinates.
@@ -263,21 +295,35 @@ fn texts_on(box: Element, image: Str, layer: Str) -> List<Text> {
     .map(text => text.text)
 }
 
-// Returns the names on the card that a dashed line starts from.
-fn specimens_at(dash: Element, badge: Element, image: Str) -> Text {
+// The letter is "" if the box has none.
+type SpecimenBox { card: Element, letter: Text, names: Text, caption: Text }
+
+// Seven boxes or more have to be lettered from the top down.
+fn read_boxes(image: Str) -> List<SpecimenBox> {
+  cards = elements(image, "specimens", "rect").sorted_by(card => card.number("y"))
+  alphabet = split_letters("abcdefghijklmnopqrstuvwxyz")
+  letters = alphabet + alphabet.flat_map(first => alphabet.map(second => first + second))
+  List.filled_by(cards.size, at => {
+    var texts = texts_on(cards[at], image, "specimens"), letter = ""
+    if cards.size >= 7 {
+      letter = texts.remove(0)
+      if letter != letters[at] { panic("a box lacks its letter") }
+    }
+
+    caption = texts.pop() else panic("a box is empty")
+    SpecimenBox { card: cards[at], letter, names: texts.join(""), caption }
+  })
+}
+
+fn check_dash(dash: Element, box: SpecimenBox, dashes: [Element]) {
   start = dash.numbers("d")
-  card = only(elements(image, "specimens", "rect").filter(card => card.covers(start[0], start[1])))
-  color = card.attribute("fill")
-  if dash.attribute("stroke") != color or badge.attribute("stroke") != color {
-    panic("a line or a badge isn't in its specimen's color")
+  if not box.card.covers(start[0], start[1]) { panic("a badge's line comes from another box") }
+  if dash.attribute("stroke") != box.card.attribute("fill") {
+    panic("a line isn't in its specimen's color")
   }
 
-  texts = texts_on(card, image, "specimens")
-  lines_from_card =
-    elements(image, "dashes", "path").count(other => other.numbers("d")[..2] == start[..2])
-  if not texts[texts.size - 1].starts_with("{lines_from_card} possible home") {
+  lines_from_card = dashes.count(other => other.numbers("d")[..2] == start[..2])
+  if not box.caption.starts_with("{lines_from_card} possible home") {
     panic("a card's caption doesn't count its lines")
   }
-
-  texts[..texts.size - 1].join("")
 }
