@@ -23,7 +23,7 @@ It reads Newick or NEXUS, from a file or standard input. The example's trees are
 | `--outgroup NAME` | Root every tree on this species. Use it for unrooted trees, since each tree otherwise keeps the root that it was written with. |
 | `--clades FILE` | Name the clades that this file defines, and count how many trees put each specimen in them. |
 
-A group's number counts the trees that have it once the specimens shown apart are cut out. A solid badge counts the trees that attach a specimen to that branch. A hollow one counts those that put it somewhere inside that fork, on no branch that's drawn.
+A group's number counts the trees that have it once the specimens shown apart are cut out. A solid badge counts the trees that attach a specimen to that branch. A hollow one counts those that put it somewhere inside that fork, on no branch that's drawn. There are six colours, so with seven or more boxes each gets a letter, from the top down: a to z, then aa, ab and so on. Its badges show that letter before the count.
 
 It exits with 1 for a mistake in the trees or the clades, or a name that they lack, and with 2 for a wrong option, a refused `--out`, or a file that it can't read or save.
 
@@ -123,7 +123,7 @@ One thing is proved of a refusal: a run that refuses `--out` creates no file and
 - **Showing the clades.** On generated trees and definitions, the text and the SVG are read back and compared with a plain model. That covers the order of the names, their use in homes, and that naming changes no choice of specimens. With long names on every fork, no text touches other text, a badge or a branch, or is cut off, going by Helvetica's widths.
 - **Which specimens the search finds,** and that it finds any. Against a plain model, at thresholds from 50 to 100: putting back any one that it found lowers the total of the groups' counts, and taking out one or two more doesn't raise it, while those that are out remain a minority. The generated trees include species that trade places, and what each pair would gain is compared with the model too. The search doesn't try every combination, so a better one may exist.
 - **Which other specimens stay out when the search finds a kept species.** Against a plain model: each is out just if it would blur the result, and they all stay out if each of them would. With `--keep`, the text and the SVG are also read back and compared with the model, and the order of the options changes nothing.
-- **The text and the picture.** The command is run on generated trees, with and without named specimens and an outgroup, and on a few with up to 131 species or 70 trees. Its text and its SVG are read back and compared with the model's ladder, counts, boxes and homes. The SVG is read by position, so a name, count, badge or dashed line on the wrong branch is caught. No test renders it, and the width of its text is an estimate.
+- **The text and the picture.** The command is run on generated trees, with and without named specimens and an outgroup, and on a few with up to 131 species or 70 trees. Its text and its SVG are read back and compared with the model's ladder, counts, boxes and homes. The SVG is read by position, so a name, count, badge or dashed line on the wrong branch is caught. A badge's box is found by its colour and letter, as in print, with up to 70 specimens. No test renders it, and the width of its text is an estimate.
 - **On generated trees:** that no branches cross, that no badges or boxes overlap, that no name is cut off, that the warning is printed when it's due and changes neither the result nor the exit code, and that reordering branches or trees leaves the output the same to the byte.
 - **By examples:** the wording, the error messages and exit codes, that `--out` spares the trees and the clades, and refuses just the listed endings, and that a file is saved whole or not at all. A script runs the built program on 1,000 trees of 305 species, and on 600 trees in which ten pairs of fossils trade places.
 

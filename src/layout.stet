@@ -17,7 +17,8 @@ pub const listing_indent = 10
 const row_height = 28
 const marker_gap = 4
 const card_gap = 14
-const gutter = 50  // between the cards and the tree
+const gutter = 50                     // between the cards and the tree
+const most_cards_without_letters = 6  // The picture has this many colors.
 
 // The horizontal line that leads to a node. A fork or a name is at its right end.
 pub data Branch { left: Int, right: Int, y: Int }
@@ -27,7 +28,7 @@ pub data Marker { wanderer: Size, home: Home, x: Int, y: Int }
 
 // The box with a wanderer's names. Cards are left of the root, so their lines cross no species'
 // name.
-pub data Card { top: Int, width: Int, height: Int }
+pub data Card { top: Int, width: Int, height: Int, letter: Text? = none }
 
 // A heading with clades below it.
 pub data Listing { heading: Text, items: List<Text> }
@@ -82,8 +83,29 @@ pub fn footer(summary: Summary) -> Listing? {
   if items.is_empty() { none } else { Listing { heading: "Not placed:", items } }
 }
 
+pub fn has_letters(summary: Summary) -> Bool { summary.wanderers.size > most_cards_without_letters }
+
+// Counts from 0, as a to z, then aa, ab and so on.
+fn letter_at(position: Size) -> Text {
+  last = Char(u8('a') + u8(position % 26))
+  if position < 26 { "{last}" } else { "{letter_at(position / 26 - 1)}{last}" }
+}
+
+// There's room for any card's letter and a space after it, if the cards have letters.
+fn letter_room(summary: Summary, font_size: Int) -> Int {
+  if not has_letters(summary) { return 0 }
+  text_width("m".repeat(letter_at(summary.wanderers.size - 1).size) + " ", font_size)
+}
+
+// Returns how far into a card its texts begin, which is past any letter.
+pub fn card_indent(summary: Summary) -> Int { card_padding + letter_room(summary, name_font) }
+
 // There's room for the largest possible count.
-pub fn marker_width(summary: Summary) -> Int { text_width("{summary.tree_count}", small_font) + 10 }
+fn count_width(summary: Summary) -> Int { text_width("{summary.tree_count}", small_font) + 10 }
+
+pub fn marker_width(summary: Summary) -> Int {
+  letter_room(summary, small_font) + count_width(summary)
+}
 
 pub fn Layout.of(summary: Summary) -> Layout {
   residents = homes_by_node(summary)
@@ -177,7 +199,7 @@ fn heights(ladder: Ladder) -> List<Int> {
 // Returns how far along a branch its count begins, which clears a marker on the fork before it.
 pub fn count_indent(summary: Summary) -> Int { marker_width(summary).ceil_div(2) + 2 }
 
-fn count_room(summary: Summary) -> Int { count_indent(summary) + marker_width(summary) }
+fn count_room(summary: Summary) -> Int { count_indent(summary) + count_width(summary) }
 
 // Returns how far along a branch its clades' names begin, which is past any count.
 pub fn clade_indent(summary: Summary, node: NodeId) -> Int {
@@ -211,7 +233,7 @@ fn widest_card(summary: Summary) -> Int {
     width = max(width, listing.width())
   }
 
-  width + 2 * card_padding
+  card_indent(summary) + width + card_padding
 }
 
 // Each card is a little below the average of its homes, or lower if another card is there, so that
@@ -227,9 +249,10 @@ fn place_cards(summary: Summary, branches: [Branch], width: Int) -> List<Card> {
   })
 
   var free = 0
-  for index in List.filled_by(cards.size, at => at).sorted_by(at => cards[at].top) {
+  for position, index in List.filled_by(cards.size, at => at).sorted_by(at => cards[at].top) {
     edit card = cards[index]
     card.top = max(card.top, free)
+    if has_letters(summary) { card.letter = letter_at(position) }
     free = card.top + card.height + card_gap
   }
 

@@ -38,3 +38,13 @@ test "each home has a marker on its own branch, and nothing overlaps" (sample: S
     )
   }
 }
+
+test letter_at {
+  0   => "a"
+  25  => "z"
+  26  => "aa"
+  27  => "ab"
+  52  => "ba"
+  701 => "zz"
+  702 => "aaa"
+}

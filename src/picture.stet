@@ -56,6 +56,10 @@ fn legend(summary: Summary, placed: Layout) -> List<Text> {
     )
   }
 
+  if layout.has_letters(summary) {
+    notes.push("Colours repeat, so each box has a letter, which its badges show before the count.")
+  }
+
   if placed.markers.any(marker => marker.home.place.attachment is :within) {
     notes.push("A hollow badge means somewhere inside that fork, but on no branch that's drawn.")
   }
@@ -174,12 +178,13 @@ fn markers(summary: Summary, placed: Layout) -> Html {
       :within => (paper, color)
     }
 
+    letter = placed.cards[marker.wanderer].letter.map(text => "{text} ") else ""
     badges.push("""
       <rect x="{marker.x - width / 2}" y="{marker.y - marker_height / 2}" width="{width}"
         height="{marker_height}" rx="{marker_height / 2}" fill="{fill}" stroke="{color}">
       <title>{names}: {summary.describe(marker.home.place)}</title></rect>
       <text x="{marker.x}" y="{marker.y + 4}" fill="{text_color}"
-        pointer-events="none">{marker.home.count}</text>
+        pointer-events="none">{letter}{marker.home.count}</text>
 
       """)
   }
@@ -191,6 +196,7 @@ fn markers(summary: Summary, placed: Layout) -> Html {
 }
 
 fn cards(summary: Summary, placed: Layout) -> Html {
+  indent = layout.card_indent(summary)
   var parts = List<Html>()
   for index, card in placed.cards {
     wanderer = summary.wanderers[index]
@@ -201,13 +207,20 @@ fn cards(summary: Summary, placed: Layout) -> Html {
       """)
 
     var y = card.top + card_line_height + 1
+    if card.letter is some(letter) {
+      parts.push("""
+        <text x="{card_padding}" y="{y}" font-weight="bold" font-style="normal">{letter}</text>
+
+        """)
+    }
+
     for name in summary.names_in(wanderer.members) {
-      parts.push(label(card_padding, y, name))
+      parts.push(label(indent, y, name))
       y += card_line_height
     }
 
     parts.push("""
-      <text x="{card_padding}" y="{y - 1}" font-size="{small_font}"
+      <text x="{indent}" y="{y - 1}" font-size="{small_font}"
         font-style="normal">{wanderer.caption()}</text>
 
       """)
@@ -256,7 +269,7 @@ fn card_lists(summary: Summary, placed: Layout) -> List<Html> {
   for index, wanderer in summary.wanderers {
     var top = placed.cards[index].top + (wanderer.members.count() + 1) * card_line_height
     for listing in layout.card_listings(summary, wanderer) {
-      lists.push(list(card_padding, top, listing))
+      lists.push(list(layout.card_indent(summary), top, listing))
       top += listing.height()
     }
   }

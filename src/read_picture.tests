@@ -116,7 +116,9 @@ pub fn read_picture(image: Str) -> Diagram {
     (before, count) = only(texts_on(badge, image, "homes")).cut(' ')
     letter = if count is none { "" } else { before }
     box = only(
-      boxes.filter(box => box.card.attribute("fill") == badge.attribute("stroke") and box.letter == letter)
+      boxes.filter(
+        box => box.card.attribute("fill") == badge.attribute("stroke") and box.letter == letter
+      )
     )
     check_dash(dash, box, dashes)
 
