@@ -1,7 +1,7 @@
 # Notes
 
 ## Open questions
-- Should `--keep` override rule 7? Its ticket says that the other specimens that the search finds are shown apart as usual. But once a kept species is in, leaving one of them out may gain nothing, as when the two jump together. The ticket doesn't name rule 7, so the rule stands, and such a specimen goes back in the tree. `--specimen` still shows it apart.
+- Should these three rare NEXUS files be refused too? Each can still give a numbered species the wrong name: a second TRANSLATE in one block replaces the first, a DATA block's own TAXLABELS is passed over, and a comment inside a name splits it, which only NTAX can show.
 
 ## Rules that must always hold
 1. A group is drawn only if more than half the trees have it and it meets my threshold, and every such group is drawn.

@@ -89,10 +89,12 @@ Many programs write unrooted trees with no mark and three branches at the first 
 - The search takes out fewer than half of the species. Within that limit, it goes on while leaving out one or two more would raise the total, so it finds two fossils that trade places. It can miss three or more that hide each other. Name your suspects with `--specimen`.
 - Trees with different species are refused, since a count "out of all the trees" would mislead.
 - Trees with different weights are refused, as in MrBayes's .trprobs files. A weight is an item such as `[&W 0.9]`, `[&W 1/2]` or `[&W=0.9]` before a tree's first parenthesis. Weights are compared as written and a missing one is `1`, so `0.5` differs from `1/2`. With equal weights, each tree counts once.
+- All of a file's TREES blocks are counted together, so a stored consensus or favourite tree gets a vote.
+- Only the last `--outgroup` counts.
 - TNT's own format isn't read. Save its trees as Newick or NEXUS.
 - Names aren't read from a NEXUS DATA matrix. Numbered species need a TAXA block or TRANSLATE in their file to be shown by name, and are otherwise shown as numbers. Where a TRANSLATE or TAXLABELS applies, a number that they neither stand for nor list as a name is refused. A tree may use only some of the listed species.
 - A TAXA block is refused if its NTAX differs from its number of names, as when a space splits `New specimen` in two. Without NTAX, a split name can't be noticed, and the later species get the wrong names.
-- The search is meant for hundreds of trees, or a few thousand. On four cores, 500 trees of 200 species took a tenth of a second, and 1,000 noisy trees of 1,000 species took 14 to 22 seconds. The search costs the most when trees disagree, and its memory then grows with the square of their number: 20,000 noisy trees of 100 species took 3.4 GB. `--no-search` skips it.
+- The search is meant for hundreds of trees, or a few thousand. On four cores, 500 trees of 200 species took a tenth of a second, and 1,000 noisy trees of 1,000 species took 14 to 22 seconds. It can take a minute or more when many specimens jump among 500 or more species. The search costs the most when trees disagree, and its memory then grows with the square of their number: 20,000 noisy trees of 100 species took 3.4 GB. `--no-search` skips it.
 - Naming takes time in proportion to the trees, species and clades multiplied together. On 1,000 trees, 598 clades of 305 species added 2 seconds, and 999 clades of 1,000 species added 18.
 
 ## What's proved
@@ -101,7 +103,7 @@ These rules are proved of every run that gives a result, for any number of speci
 
 The proofs start once your files have been read, and stop before the result is printed or drawn. Those steps are only tested, so a misread name would give an exact count of the wrong group. It's also only tested that valid trees are accepted, and that the program doesn't crash.
 
-- **The trees.** Every tree that was read is counted, and has each species once. Its groups are just those that its parentheses enclose. With an outgroup, they're just the sides of its branches that face away from the outgroup. A tree that was read as unrooted is never counted without an outgroup.
+- **The trees.** Every tree that was read is counted, and has each species once. Its groups are just those that its parentheses enclose. With an outgroup, they're just the sides of its branches that face away from the outgroup. A tree that was read as unrooted is never counted without an outgroup, and trees that were read with different weights are never counted together.
 - **The names that you type.** The outgroup is the species that you named. Each specimen that you name is shown apart, and with `--no-search` no other is.
 - **The species that you keep** are never shown apart, so each is at a tip. No other species leaves in a kept one's place. If the search finds no kept species, the same specimens are shown apart as without `--keep`. If it finds one, which of its other specimens stay apart is only tested.
 - **The groups.** The specimens shown apart are first cut out of every tree. Of the groups that remain, the consensus has just those that are in more than half the trees and meet the threshold, each with its exact count. No threshold hides one that's in every tree.
@@ -118,7 +120,7 @@ One thing is proved of a refusal: a run that refuses `--out` creates no file and
 
 ## What's only tested
 
-- **Reading the file:** Newick and NEXUS, by examples, with damaged input and on generated trees. That includes what the marks and PROPERTIES say of each tree's root, and the names that NEXUS's numbers stand for. One NEXUS file is tried with a slip at every place, and is always refused or read with all its trees. All that's proved of it is that the pairs of parentheses never cross.
+- **Reading the file:** Newick and NEXUS, by examples, with damaged input and on generated trees. That includes what the marks and PROPERTIES say of each tree's root, each tree's weight, the check of NTAX, and the names that NEXUS's numbers stand for. One NEXUS file is tried with a slip at every place, and is always refused or read with all its trees. Two things are proved of it: the pairs of parentheses never cross, and once a TRANSLATE or TAXLABELS has been found for a tree, none of its species is called by a number that they don't list as a name.
 - **Reading the clades,** by examples of each mistake, with damaged input and on generated definitions.
 - **Showing the clades.** On generated trees and definitions, the text and the SVG are read back and compared with a plain model. That covers the order of the names, their use in homes, and that naming changes no choice of specimens. With long names on every fork, no text touches other text, a badge or a branch, or is cut off, going by Helvetica's widths.
 - **Which specimens the search finds,** and that it finds any. Against a plain model, at thresholds from 50 to 100: putting back any one that it found lowers the total of the groups' counts, and taking out one or two more doesn't raise it, while those that are out remain a minority. The generated trees include species that trade places, and what each pair would gain is compared with the model too. The search doesn't try every combination, so a better one may exist.
