@@ -93,8 +93,8 @@ fn Ranking.neighborhood(self, rank: Size) -> Neighborhood {
   Neighborhood { rank, neighbors }
 }
 
-// Returns what a group adds to the total after a cut. Of the groups that
-// then merge, the first in rank gets the whole count.
+// Returns what a group adds to the total after a cut. Of the groups that then merge, the first in
+// rank gets the whole count.
 fn Ranking.share(self, near: Neighborhood, cut: [Species]) -> Int {
   entry = @entries[near.rank]
   if not is_informative(entry.group.without(Group.of(cut)), @species_count - cut.size) { return 0 }

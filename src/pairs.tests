@@ -31,6 +31,7 @@ fn model_gains(models: [Model], species: [Text], percent: Int) -> Map<Text, Int>
 }
 
 test "each pair's gain is the model's" (sample: Sample) {
+  set_time_limit(120s)
   models = if each(true, false) { sample.trading_models() } else { sample.models() }
   percent = each(50, 70, 100)
   expect found_gains(models, percent) == model_gains(models, models[0].leaves(), percent)

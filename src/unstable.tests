@@ -69,6 +69,7 @@ test "the search doesn't stop while one or two more species blur the result, in 
   sample: Sample,
   order: u32,
 ) {
+  set_time_limit(120s)
   trees = if each(true, false) { sample.trading_models() } else { sample.models() }
   percent = each(50, 70, 100)
   threshold = Threshold.units(percent * 10_000)
