@@ -94,6 +94,9 @@ Many programs write unrooted trees with no mark and three branches at the first 
 - TNT's own format isn't read. Save its trees as Newick or NEXUS.
 - Names aren't read from a NEXUS DATA matrix. Numbered species need a TAXA block or TRANSLATE in their file to be shown by name, and are otherwise shown as numbers. Where a TRANSLATE or TAXLABELS applies, a number that they neither stand for nor list as a name is refused. A tree may use only some of the listed species.
 - A TAXA block is refused if its NTAX differs from its number of names, as when a space splits `New specimen` in two. Without NTAX, a split name can't be noticed, and the later species get the wrong names.
+- Three rare kinds of NEXUS file can also give a numbered species the wrong name. A second TRANSLATE in a block replaces the first, a DATA block's own TAXLABELS is passed over, and a comment inside a name splits it, which only NTAX can show.
+- Joined files whose species have only numbers are matched by number, even if their DATA matrices list the species in different orders.
+- A label on a group is ignored, so a species that's written as one is dropped: `((A,B)C,(D,E));` has no C.
 - The search is meant for hundreds of trees, or a few thousand. On four cores, 500 trees of 200 species took a tenth of a second, and 1,000 noisy trees of 1,000 species took 14 to 22 seconds. It can take a minute or more when many specimens jump among 500 or more species. The search costs the most when trees disagree, and its memory then grows with the square of their number: 20,000 noisy trees of 100 species took 3.4 GB. `--no-search` skips it.
 - Naming takes time in proportion to the trees, species and clades multiplied together. On 1,000 trees, 598 clades of 305 species added 2 seconds, and 999 clades of 1,000 species added 18.
 
