@@ -1,5 +1,7 @@
 import ./naming { some_taxa, write_taxa }
-import ./samples { Sample, forest_of, group_of, letters, split_letters }
+import ./samples {
+  MajorityPercent, Sample, forest_of, group_of, letters, split_letters, threshold_of,
+}
 
 // Where a clade's name goes and with what count, and how many trees put each specimen in it.
 type Found = ((Text, Int)?, List<Int>)
@@ -38,13 +40,16 @@ test "a clade that has only specimens isn't placed" {
   expect found("x = X, Y\ny = X ~ Y", "((X,Y),A);", "XY") == [(none, [1, 1]), (none, [1, 0])]
 }
 
-type Percent = Int where 50 <= it <= 100
-
-test "clades match a plain model's" (sample: Sample, percent: Percent, choice: u32, seed: u32) {
+test "clades match a plain model's" (
+  sample: Sample,
+  percent: MajorityPercent,
+  choice: u32,
+  seed: u32,
+) {
   trees = sample.models()
   aside = sample.some_species(choice)
   taxa = some_taxa(trees[0].leaves(), seed)
-  expect found(write_taxa(taxa), sample.written(), aside, consensus.Percent(percent)) == taxa.map(
+  expect found(write_taxa(taxa), sample.written(), aside, threshold_of(percent)) == taxa.map(
     taxon => (
       taxon.place(trees, aside, percent),
       split_letters(aside).map(specimen => taxon.trees_with(specimen, trees)),

@@ -1,4 +1,4 @@
-import ./samples { Sample, forest_of, letters }
+import ./samples { Sample, forest_of, letters, threshold_of }
 
 fn agreed(text: Str, threshold: Threshold) -> List<Text> {
   trees = forest_of(text)
@@ -31,5 +31,5 @@ test "matches a plain count" (sample: Sample, percent: WholePercent) {
     }
   }
 
-  expect agreed(sample.written(), Percent.units(percent * 10_000)) == expected.sorted()
+  expect agreed(sample.written(), threshold_of(percent)) == expected.sorted()
 }

@@ -6,7 +6,8 @@ import ./naming { named_diagram, some_taxa, write_taxa }
 import ./read_picture { read_picture }
 import ./read_report { read_report }
 import ./samples {
-  Model, Sample, comment_with, in_any_capitals, large_trees, pick, split_letters, write_trees,
+  MajorityPercent, Model, Sample, comment_with, in_any_capitals, large_trees, pick, split_letters,
+  write_trees,
 }
 
 const three_trees = "(((A,B),C),(D,E));\n((E,D),(C,(B,A)));\n(((A,C),B),(D,E));\n"
@@ -347,17 +348,18 @@ fn check_command(input: Str, options: Str, trees: [Model], named: Str, percent: 
   }
 }
 
-type Percent = Int where 50 <= it <= 100
-
-test "the whole command matches a plain model" (sample: Sample, percent: Percent, choice: u32?)
-    with scenarios {
+test "the whole command matches a plain model" (
+  sample: Sample,
+  percent: MajorityPercent,
+  choice: u32?,
+) with scenarios {
   named = choice.map(seed => sample.some_species(seed)) else ""
   with_tool(() => check_command(sample.written(), "", sample.models(), named, percent))
 }
 
 test "the whole command matches the model with an outgroup, which may be named too" (
   sample: Sample,
-  percent: Percent,
+  percent: MajorityPercent,
   choice: u32,
 ) with scenarios {
   outgroup = sample.one_species(choice)
@@ -750,7 +752,7 @@ fn check_clades(written: [Model], outgroup: Text?, named: Str, percent: Int, see
 
 test "named clades match the model, and change no group, count, home or specimen" (
   sample: Sample,
-  percent: Percent,
+  percent: MajorityPercent,
   outgroup: u32?,
   choice: u32,
   seed: u32,
@@ -1062,7 +1064,7 @@ fn check_keeping(written: [Model], outgroup: Text?, named: Str, percent: Int, se
 
 test "kept species match the model, whatever the order of options, branches and trees" (
   sample: Sample,
-  percent: Percent,
+  percent: MajorityPercent,
   outgroup: u32?,
   choice: u32?,
   seed: u32,

@@ -1,4 +1,4 @@
-// A plain model of named clades, from the ticket's words. It shares no code with the program.
+// A plain model of named clades, as README.md defines them. It shares no code with the program.
 import random
 import ./diagram { Diagram, Twig }
 import ./samples { Model, split_letters }

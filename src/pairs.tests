@@ -1,7 +1,8 @@
-import ./consensus { Threshold, count_needed }
+import ./consensus { count_needed }
 import ./diagram { clarity }
 import ./samples {
-  Model, Sample, forest_of, large_trees, letters, pairs_of, split_letters, write_trees,
+  Model, Sample, forest_of, large_trees, letters, pairs_of, split_letters, threshold_of,
+  write_trees,
 }
 
 fn found_gains(models: [Model], percent: Int) -> Map<Text, Int> {
@@ -11,7 +12,7 @@ fn found_gains(models: [Model], percent: Int) -> Map<Text, Int> {
     for group in tree.groups { trees_with.get_or_insert(group, BitSet.new()).add(index) }
   }
 
-  needed = count_needed(models.size, Threshold.units(percent * 10_000))
+  needed = count_needed(models.size, threshold_of(percent))
   Map.of_pairs(
     gains(trees_with, trees.species, needed).map((pair, gain) => (letters(trees, pair), gain))
   )

@@ -1,7 +1,9 @@
 import ./definitions
 import ./diagram { Diagram }
 import ./naming { Taxon, some_taxa, write_taxa }
-import ./read_picture { clipped_names, read_picture, unreadable_badges, unreadable_texts }
+import ./read_picture {
+  clipped_names, find_layer, read_picture, texts_in, unreadable_badges, unreadable_texts,
+}
 import ./samples { Sample, forest_of, group_of, large_trees, split_letters, write_trees }
 
 fn drawn(text: Str, specimens: Str = "") -> Text {
@@ -9,34 +11,22 @@ fn drawn(text: Str, specimens: Str = "") -> Text {
   draw(Summary.of(trees, 50, group_of(trees, specimens)))
 }
 
-fn layer(image: Str, id: Str) -> Text {
-  rest = image.cut_text("<g id=\"{id}\"").1 else panic("the image lacks a layer")
-  rest.cut_text("</g>").0
-}
-
-fn texts(image: Str, id: Str) -> List<Text> {
-  layer(image, id).lines().filter_map(line => {
-    text: Text = try (try line.strip_suffix("</text>")).cut_last('>').1
-    text
-  })
-}
-
 test "the picture has each species and each group's count" {
   image = drawn("(((A,B),C),D);(((A,B),C),D);(((A,C),B),D);")
-  expect texts(image, "species") == ["A", "B", "C", "D"]
-  expect texts(image, "counts") == ["2", "3"]
+  expect texts_in(image, "species") == ["A", "B", "C", "D"]
+  expect texts_in(image, "counts") == ["2", "3"]
 }
 
 test "a name can't add markup" {
-  expect texts(drawn("('<script>',R&D);"), "species") == ["&lt;script&gt;", "R&amp;D"]
+  expect texts_in(drawn("('<script>',R&D);"), "species") == ["&lt;script&gt;", "R&amp;D"]
 }
 
 test "a specimen is outside the tree, with a dashed line and a count for each home" {
   image = drawn("(((A,X),B),C);(((A,X),B),C);((A,B),(C,X));", "X")
-  expect texts(image, "species") == ["A", "B", "C"]
-  expect texts(image, "specimens") == ["X", "2 possible homes"]
-  expect texts(image, "homes") == ["2", "1"]
-  expect layer(image, "dashes").count("<path") == 2
+  expect texts_in(image, "species") == ["A", "B", "C"]
+  expect texts_in(image, "specimens") == ["X", "2 possible homes"]
+  expect texts_in(image, "homes") == ["2", "1"]
+  expect find_layer(image, "dashes").count("<path") == 2
 }
 
 // Each of these specimens is beside Z in one tree, and beside a species of its own in two.
@@ -49,9 +39,9 @@ fn drawn_with_boxes(count: Size) -> Text {
 
 test "with nine boxes, a letter says whose each badge is" {
   image = drawn_with_boxes(9)
-  expect texts(image, "specimens")[..6]
+  expect texts_in(image, "specimens")[..6]
     == ["i", "A", "2 possible homes", "h", "B", "2 possible homes"]
-  expect texts(image, "homes").sorted() == split_letters("abcdefghi").flat_map(letter => {
+  expect texts_in(image, "homes").sorted() == split_letters("abcdefghi").flat_map(letter => {
     badges: List<Text> = ["{letter} 1", "{letter} 2"]
     badges
   })
@@ -61,7 +51,7 @@ test "letters are printed and explained from the seventh box on" {
   count = each(1..=9)
   image = drawn_with_boxes(count)
   expect image.contains("letter") == (count >= 7)
-  expect texts(image, "homes").has(if count >= 7 { "a 2" } else { "2" })
+  expect texts_in(image, "homes").has(if count >= 7 { "a 2" } else { "2" })
 }
 
 test "a hollow badge is explained if there is one" {
@@ -84,7 +74,7 @@ test "no name is cut off at the picture's edge" (sample: Sample, choice: u32) {
 }
 
 test "a commoner home has a heavier line" {
-  dashes = layer(drawn("((A,X),B);((A,X),B);(A,(B,X));", "X"), "dashes")
+  dashes = find_layer(drawn("((A,X),B);((A,X),B);(A,(B,X));", "X"), "dashes")
   widths = dashes.split_text("stroke-width=\"").filter_map(rest => rest.cut('"').0.to_float())
   expect widths.size == 2 and widths[0] > widths[1]
 }
@@ -101,9 +91,9 @@ test "the picture has the placed names, the others, and each specimen's clades" 
     "(Z,((((A,X),Y),B),(C,D)));".repeat(2) + "(Z,((A,B),((C,(X,Y)),D)));",
     "XYZ",
   )
-  expect texts(image, "clades") == ["&lt;x&gt; (2) = z (3)"]
-  expect texts(image, "unplaced") == ["Not placed:", "R&amp;D"]
-  expect texts(image, "specimen-clades") == [
+  expect texts_in(image, "clades") == ["&lt;x&gt; (2) = z (3)"]
+  expect texts_in(image, "unplaced") == ["Not placed:", "R&amp;D"]
+  expect texts_in(image, "specimen-clades") == [
     "Clades of X:",
     "&lt;x&gt; in 3 of 3",
     "R&amp;D in 3 of 3",

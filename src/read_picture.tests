@@ -23,9 +23,19 @@ fn Element.covers(self, x: Int, y: Int) -> Bool {
   0 <= x - @number("x") <= @number("width") and 0 <= y - @number("y") <= @number("height")
 }
 
-fn elements(image: Str, layer: Str, name: Str) -> List<Element> {
+// Returns the rest of the layer's opening tag, and all that the layer holds.
+pub fn find_layer(image: Str, layer: Str) -> Text {
   rest = image.cut_text("<g id=\"{layer}\"").1 else panic("the image lacks a layer")
-  rest.cut_text("</g>").0.split('<').filter(part => part.starts_with(name)).map(part => {
+  rest.cut_text("</g>").0
+}
+
+// Lists a layer's texts in the order that they're written.
+pub fn texts_in(image: Str, layer: Str) -> List<Text> {
+  elements(image, layer, "text").map(element => element.text)
+}
+
+fn elements(image: Str, layer: Str, name: Str) -> List<Element> {
+  find_layer(image, layer).split('<').filter(part => part.starts_with(name)).map(part => {
     (tag, text) = part.cut('>')
     Element { tag, text: text else panic("a tag isn't closed") }
   })
@@ -259,8 +269,7 @@ pub fn unreadable_badges(image: Str) -> List<Text> {
 }
 
 fn font_size_of(image: Str, layer: Str) -> Int {
-  tag = image.cut_text("<g id=\"{layer}\"").1 else panic("the image lacks a layer")
-  Element { tag, text: "" }.number("font-size")
+  Element { tag: find_layer(image, layer), text: "" }.number("font-size")
 }
 
 // The picture's edges, in the tree's coordinates.

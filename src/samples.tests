@@ -1,5 +1,6 @@
 // Trees for the other tests. Species are single letters, so a group can be written as "ABC".
 import random
+import ./consensus { Threshold }
 import ./forest { Forest }
 import ./groups { Group }
 import ./newick
@@ -13,6 +14,11 @@ pub fn letters(trees: Forest, group: Group) -> Text {
 pub fn group_of(trees: Forest, names: Str) -> Group {
   Group.of(names.chars.map(letter => trees.find("{letter}")))
 }
+
+// A threshold as the models take it, in whole percent. Any lower one would act as 50.
+pub type MajorityPercent = Int where 50 <= it <= 100
+
+pub fn threshold_of(percent: Int) -> Threshold { Threshold.units(percent * 10_000) }
 
 // A plain model of a tree, which shares no code with the program.
 pub type Model = leaf(Text) | fork(List<Model>)

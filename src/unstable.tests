@@ -1,5 +1,5 @@
 import ./diagram { clarity, keeping_faults, missed_pairs, search_faults }
-import ./samples { Sample, forest_of, group_of, letters, write_trees }
+import ./samples { Sample, forest_of, group_of, letters, threshold_of, write_trees }
 
 fn found(text: Str, threshold: Threshold = 50) -> Text {
   trees = forest_of(text)
@@ -61,7 +61,7 @@ test "equally suspicious specimens are chosen the same way in any order of the t
 
 test "no one species is wrongly in or out" (sample: Sample) {
   percent = each(50, 70, 100)
-  aside = found(sample.written(), Threshold.units(percent * 10_000))
+  aside = found(sample.written(), threshold_of(percent))
   expect search_faults(sample.models(), "", aside, percent) == []
 }
 
@@ -72,7 +72,7 @@ test "the search doesn't stop while one or two more species blur the result, in 
   set_time_limit(120s)
   trees = if each(true, false) { sample.trading_models() } else { sample.models() }
   percent = each(50, 70, 100)
-  threshold = Threshold.units(percent * 10_000)
+  threshold = threshold_of(percent)
   aside = found(write_trees(trees), threshold)
   expect missed_pairs(trees, aside, percent) == []
   expect search_faults(trees, "", aside, percent) == []
@@ -87,7 +87,7 @@ test "a census that's cut twice is as clear as the plain trees" (
   trees = forest_of(sample.written())
   (early, late) = (sample.some_species(first), sample.some_species(second))
   percent = each(50, 70, 100)
-  census = Census.of(trees, Threshold.units(percent * 10_000))
+  census = Census.of(trees, threshold_of(percent))
   expect census.without(group_of(trees, early)).without(group_of(trees, late)).clarity()
     == clarity(sample.models(), early + late, percent)
 }
@@ -100,7 +100,7 @@ test "whatever is suspected, only those that blur the result stay out" (
   trees = forest_of(sample.written())
   suspects = singles(group_of(trees, sample.some_species(choice)))
   percent = each(50, 100)
-  census = Census.of(trees, Threshold.units(percent * 10_000))
+  census = Census.of(trees, threshold_of(percent))
   aside = letters(trees, try_leaving_out(census, Group.of([]), suspects, suspects.size))
   for name in aside.chars {
     expect clarity(sample.models(), aside.replace("{name}", ""), percent)
@@ -135,7 +135,7 @@ test "putting back by halves is the same as one at a time" (
     }
   }
 
-  census = Census.of(trees, Threshold.units(percent * 10_000))
+  census = Census.of(trees, threshold_of(percent))
   left = put_back(census, group_of(trees, aside), batches.map(batch => group_of(trees, batch)))
   expect letters(trees, left) == expected
 }
@@ -168,7 +168,7 @@ test "a specimen that went back comes out again if it then blurs the result" {
 
 test "whichever specimen is kept, no one species is wrongly in or out" (sample: Sample) {
   percent = each(50, 70, 100)
-  threshold = Threshold.units(percent * 10_000)
+  threshold = threshold_of(percent)
   usual = found(sample.written(), threshold)
   for kept in samples.split_letters(usual) {
     aside = found_keeping(sample.written(), kept, threshold)
