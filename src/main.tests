@@ -6,11 +6,11 @@ import ./naming { named_diagram, some_taxa, write_taxa }
 import ./read_picture { read_picture }
 import ./read_report { read_report }
 import ./samples {
-  MajorityPercent, Model, Sample, comment_with, in_any_capitals, large_trees, pick, split_letters,
-  write_trees,
+  MajorityPercent, Model, Sample, comment_with, in_any_capitals, large_trees, pick, write_trees,
 }
 
 const three_trees = "(((A,B),C),(D,E));\n((E,D),(C,(B,A)));\n(((A,C),B),(D,E));\n"
+const two_pairs = "((A,B),(C,D));\n"
 const only_svg = "pictures are saved as .svg, so give --out a name that ends in .svg"
 
 fn with_tool(scene: fn()) {
@@ -24,6 +24,13 @@ fn refusal(exit_code: u8, message: Str) -> CommandResult {
 fn needs_outgroup(tree: Int) -> CommandResult {
   refusal(1, "tree {tree} is marked as unrooted, so name a species with --outgroup")
 }
+
+fn lacks_species(name: Str) -> CommandResult {
+  refusal(1, "the trees have no species called \"{name}\"")
+}
+
+// Returns the letters of the specimens in a report.
+fn shown_apart(outcome: CommandResult) -> Text { read_report(outcome.stdout).specimens() }
 
 test "the report shows the ladder with its counts" with scenarios {
   expected = """
@@ -74,18 +81,20 @@ test "a named specimen is shown separately, with its homes" with scenarios {
     expect run_command("in -s C").stdout.ends_with(expected)
     expect run_command("-s X", input: "((X,((A,B),(C,D))),E);").stdout
       .ends_with("beside the 4 species of the smallest group with A and C\n")
-    expect run_command("in -s X") == refusal(1, "the trees have no species called \"X\"")
+    expect run_command("in -s X") == lacks_species("X")
     expect run_command("-s A -s B", input: "(A,B);")
       == refusal(2, "--specimen names every species, which leaves no tree to draw")
   })
 }
 
+// X is beside A in one tree, and beside C in the other.
+const one_jumper = "(((A,X),B),(C,D));((A,B),((C,X),D));"
+
 test "an unstable specimen is found unless the search is turned off" with scenarios {
-  input = "(((A,X),B),(C,D));((A,B),((C,X),D));"
   with_tool(() => {
-    expect run_command("", input: input).stdout
+    expect run_command("", input: one_jumper).stdout
       .ends_with("Possible homes of X:\n  1 of 2  beside A\n  1 of 2  beside C\n")
-    expect run_command("--no-search", input: input).stdout
+    expect run_command("--no-search", input: one_jumper).stdout
       .ends_with("[root]\n├─ A\n├─ B\n├─ C\n├─ D\n└─ X\n")
   })
 }
@@ -93,24 +102,23 @@ test "an unstable specimen is found unless the search is turned off" with scenar
 test "the search goes by the threshold" with scenarios {
   input = "((((((A,X),B),C),D),E),F);".repeat(19) + "(((((A,B),C),D),E),(F,X));"
   with_tool(() => {
-    expect read_report(run_command("", input: input).stdout).specimens() == ""
-    expect read_report(run_command("-t 100", input: input).stdout).specimens() == "X"
+    expect shown_apart(run_command("", input: input)) == ""
+    expect shown_apart(run_command("-t 100", input: input)) == "X"
   })
 }
 
 test "the search starts from the trees without the named specimens" with scenarios {
-  input = "(((A,X),B),(C,D));((A,B),((C,X),D));"
   with_tool(() => {
     // With B and D out, no group is gained by leaving X out too.
-    expect read_report(run_command("-s B -s D", input: input).stdout).specimens() == "BD"
-    expect read_report(run_command("-s B", input: input).stdout).specimens() == "BX"
+    expect shown_apart(run_command("-s B -s D", input: one_jumper)) == "BD"
+    expect shown_apart(run_command("-s B", input: one_jumper)) == "BX"
   })
 }
 
 test "an outgroup branches off first" with scenarios {
   with_tool(() => {
     expect run_command("in --outgroup E").stdout.contains("[root]\n├─ E\n└─ [3]\n   ├─ D\n")
-    expect run_command("in --outgroup X") == refusal(1, "the trees have no species called \"X\"")
+    expect run_command("in --outgroup X") == lacks_species("X")
   })
 }
 
@@ -248,7 +256,7 @@ test "--out saves what its name promises, or is refused and changes no file" (
 
 test "the report says what leaving a specimen out gained" with scenarios {
   with_tool(() => {
-    expect run_command("", input: "(((A,X),B),(C,D));((A,B),((C,X),D));").stdout.lines()[2]
+    expect run_command("", input: one_jumper).stdout.lines()[2]
       == "The counts leave out 1 specimen. That gives 2 groups, against 0 with every species in."
   })
 }
@@ -292,7 +300,7 @@ test "doubtful roots get one warning, if there's a result and no outgroup" with 
     expect read_file("out") == expected
 
     expect run_command("--outgroup A", input: input).stderr == ""
-    expect run_command("-s X", input: input) == refusal(1, "the trees have no species called \"X\"")
+    expect run_command("-s X", input: input) == lacks_species("X")
     expect run_command("", input: "{input}[&U]{input}") == needs_outgroup(4)
     expect run_command("-o no/out", input: input)
       == refusal(2, "\"no/out\": no such file or folder")
@@ -316,7 +324,7 @@ test "the warning counts the model's doubtful roots, and changes nothing else" (
 ) with scenarios {
   count = sample.models().count(tree => tree is :fork(branches) and branches.size >= 3)
   marked = sample.written().lines().map(tree => "[&R] {tree}").join("")
-  named = sample.some_species(order).chars.map(name => "-s {name}").join(" ")
+  named = specimen_options(sample.some_species(order))
   with_tool(() => {
     arguments = each("", "--svg", named[..])
     expect run_command(arguments, input: sample.written(order)) == CommandResult {
@@ -326,21 +334,67 @@ test "the warning counts the model's doubtful roots, and changes nothing else" (
   })
 }
 
-// Runs the command for a report and for a picture, and compares both with the model's diagram.
-fn check_command(input: Str, options: Str, trees: [Model], named: Str, percent: Int) {
-  arguments = "{options} -t {percent} {named.chars.map(name => "-s {name}").join(" ")}"
-  report = run_command(arguments, input: input).stdout
-  aside = read_report(report).specimens()
-  expect search_faults(trees, named, aside, percent) == []
+// A run of the command on generated trees, which the models can work out too.
+data Trial {
+  written: List<Model>,  // as they're written, before any rooting
+  percent: Int = 50,
+  named: Text = "",  // the letters to give to --specimen
+  outgroup: Text? = none,
+  seed: u32 = 0,  // for the order of the trees and branches, and anything else that's random
+}
 
-  expected = Diagram.of(trees, aside, percent)
-  expect read_report(report) == expected
-  expect read_picture(run_command("{arguments} --svg", input: input).stdout) == expected
-  expect read_report(run_command("{arguments} --no-search", input: input).stdout)
-    == Diagram.of(trees, named, percent)
+// Tries sizes on each side of a word, which holds 64 of a Group's species or of the search's trees.
+fn each_large_trial() -> Trial {
+  (tree_count, species_count) = each((3, 64), (4, 65), (3, 131), (70, 10))
+  seed = u32(each(1, 2, 3))
+  Trial { written: large_trees(seed, tree_count, u8(species_count)), seed }
+}
+
+fn Trial.species(self) -> List<Text> { @written[0].leaves() }
+
+fn Trial.last_species(self) -> Text { @species()[@species().size - 1] }
+
+// Returns the trees as they should be counted.
+fn Trial.trees(self) -> List<Model> {
+  outgroup = @outgroup else return @written
+  @written.map(tree => tree.rooted_on(outgroup))
+}
+
+// Gives the command these options too, `after` and `before` the trial's own.
+fn Trial.run(self, after: Str = "", before: Str = "") -> CommandResult {
+  rooting = @outgroup.map(name => "--outgroup {name}") else ""
+  run_command(
+    "{before} -t {@percent} {specimen_options(@named)} {rooting} {after}",
+    input: write_trees(@written, @seed),
+  )
+}
+
+fn specimen_options(letters: Str) -> Text { letters.chars.map(name => "-s {name}").join(" ") }
+
+// Reads back both the report and the picture.
+fn Trial.expect_diagram(self, expected: Diagram, options: Str = "") {
+  expect read_report(@run(options).stdout) == expected
+  expect read_picture(@run("{options} --svg").stdout) == expected
+}
+
+// Defines some clades, and expects the model's diagram with those that are `aside` shown apart.
+fn Trial.expect_named_diagram(self, aside: Str, options: Str = "") {
+  taxa = some_taxa(@species(), @seed)
+  write_file("clades.txt", write_taxa(taxa))
+  @expect_diagram(named_diagram(taxa, @trees(), aside, @percent), "--clades clades.txt {options}")
+}
+
+fn check_command(trial: Trial) {
+  (trees, percent) = (trial.trees(), trial.percent)
+  outcome = trial.run()
+  aside = shown_apart(outcome)
+  expect search_faults(trees, trial.named, aside, percent) == []
+
+  trial.expect_diagram(Diagram.of(trees, aside, percent))
+  expect read_report(trial.run("--no-search").stdout) == Diagram.of(trees, trial.named, percent)
 
   if not aside.is_empty() {
-    expect report.lines()[2].words().filter_map(word => word.to_int()) == [
+    expect outcome.stdout.lines()[2].words().filter_map(word => word.to_int()) == [
       aside.char_count(),
       drawn_groups(trees, aside, percent).size,
       drawn_groups(trees, "", percent).size,
@@ -354,7 +408,7 @@ test "the whole command matches a plain model" (
   choice: u32?,
 ) with scenarios {
   named = choice.map(seed => sample.some_species(seed)) else ""
-  with_tool(() => check_command(sample.written(), "", sample.models(), named, percent))
+  with_tool(() => check_command(Trial { written: sample.models(), percent, named }))
 }
 
 test "the whole command matches the model with an outgroup, which may be named too" (
@@ -362,38 +416,18 @@ test "the whole command matches the model with an outgroup, which may be named t
   percent: MajorityPercent,
   choice: u32,
 ) with scenarios {
-  outgroup = sample.one_species(choice)
-  rooted = sample.models().map(tree => tree.rooted_on(outgroup))
-  with_tool(() => {
-    check_command(
-      sample.written(),
-      "--outgroup {outgroup}",
-      rooted,
-      sample.some_species(choice),
-      percent,
-    )
-  })
+  (named, outgroup) = (sample.some_species(choice), sample.one_species(choice))
+  with_tool(() => check_command(Trial { written: sample.models(), percent, named, outgroup }))
 }
 
-// A Group has 64 species to a word, and the search has 64 trees to a word.
 test "the whole command matches the model past 64 species or trees" with scenarios {
   set_time_limit(120s)
-  (tree_count, species_count) = each((3, 64), (4, 65), (3, 131), (70, 10))
-  trees = large_trees(each(1, 2, 3), tree_count, u8(species_count))
-  last = trees[0].leaves()[species_count - 1]
-  with_tool(() => {
-    if each(true, false) {
-      check_command(write_trees(trees), "", trees, last, 50)
-    } else {
-      check_command(
-        write_trees(trees),
-        "--outgroup {last}",
-        trees.map(tree => tree.rooted_on(last)),
-        "",
-        75,
-      )
-    }
-  })
+  large = each_large_trial()
+  trial = each(
+    Trial { ..large, named: large.last_species() },
+    Trial { ..large, outgroup: large.last_species(), percent: 75 },
+  )
+  with_tool(() => check_command(trial))
 }
 
 test "the order of branches and trees changes nothing" (sample: Sample, order: u32) with scenarios {
@@ -415,8 +449,7 @@ test "each mistake has a message and an exit code" with scenarios {
     expect run_command("", input: "(A,B);(A,C);")
       == refusal(1, "tree 2 has \"C\", which tree 1 lacks")
     expect run_command("", input: "(A,B,A);") == refusal(1, "tree 1 has \"A\" more than once")
-    expect run_command("", input: "[&U] (A,B,C);")
-      == refusal(1, "tree 1 is marked as unrooted, so name a species with --outgroup")
+    expect run_command("", input: "[&U] (A,B,C);") == needs_outgroup(1)
     expect run_command("--outgroup A", input: "#NEXUS begin trees;\nproperties rooted=maybe;")
       == refusal(1, "line 2, column 19: expected yes or no for ROOTED")
     expect run_command("x") == refusal(2, "\"x\": no such file or folder")
@@ -542,16 +575,18 @@ test "a home is described by its fork's first name" with scenarios {
   })
 }
 
-test "a name's count may be below its group's, and a name may not be placed" with scenarios {
-  clades = "Abidae = A, B\nAbinae = A, B ~ C\nAboidea = A ~ D, O\n"
-  input = """
-    (O,((((A,B),C),X),D));
-    (O,(((A,B),C),(D,X)));
-    (O,((((A,X),C),B),D));
-    (O,(((B,C),A),(D,X)));
-    (O,((((B,C),X),A),D));
+// The trees disagree on how A, B and C are related, and so on which of them each clade holds.
+const disputed_clades = "Abidae = A, B\nAbinae = A, B ~ C\nAboidea = A ~ D, O\n"
+const disputed_trees = """
+  (O,((((A,B),C),X),D));
+  (O,(((A,B),C),(D,X)));
+  (O,((((A,X),C),B),D));
+  (O,(((B,C),A),(D,X)));
+  (O,((((B,C),X),A),D));
 
-    """
+  """
+
+test "a name's count may be below its group's, and a name may not be placed" with scenarios {
   expected = """
     Consensus of 5 trees of 6 species
     A group's number is how many trees have it. It needs 3 to be drawn (more than half).
@@ -580,20 +615,12 @@ test "a name's count may be below its group's, and a name may not be placed" wit
 
     """
   with_tool(() => {
-    expect run_with_clades("-s X --no-search", clades, input) == CommandResult { stdout: expected }
+    expect run_with_clades("-s X --no-search", disputed_clades, disputed_trees)
+      == CommandResult { stdout: expected }
   })
 }
 
 test "a threshold can unplace a name, but changes no specimen's counts" with scenarios {
-  clades = "Abidae = A, B\nAbinae = A, B ~ C\nAboidea = A ~ D, O\n"
-  input = """
-    (O,((((A,B),C),X),D));
-    (O,(((A,B),C),(D,X)));
-    (O,((((A,X),C),B),D));
-    (O,(((B,C),A),(D,X)));
-    (O,((((B,C),X),A),D));
-
-    """
   expected = """
     Consensus of 5 trees of 6 species
     A group's number is how many trees have it. It needs 4 to be drawn (at least 80%).
@@ -622,7 +649,7 @@ test "a threshold can unplace a name, but changes no specimen's counts" with sce
 
     """
   with_tool(() => {
-    expect run_with_clades("-s X --no-search -t 80", clades, input)
+    expect run_with_clades("-s X --no-search -t 80", disputed_clades, disputed_trees)
       == CommandResult { stdout: expected }
   })
 }
@@ -719,36 +746,20 @@ test "a specimen's counts are aligned, and ties keep the file's order" with scen
 }
 
 test "a clades file that's wrong, unreadable or also --out gives no result" with scenarios {
-  input = "((A,B),(C,D));\n"
   with_tool(() => {
-    expect run_with_clades(each("", "-o out"), "Abidae = A, B\nAboidea = A ~ Passer\n", input)
+    expect run_with_clades(each("", "-o out"), "Abidae = A, B\nAboidea = A ~ Passer\n", two_pairs)
       == refusal(1, "clades.txt, line 2: the trees have no species called \"Passer\"")
     expect run_command("in --clades x -o out") == refusal(2, "\"x\": no such file or folder")
     expect read_file("out") == none
 
-    expect run_with_clades("-o ./clades.txt", "Abidae = A, B\n", input)
+    expect run_with_clades("-o ./clades.txt", "Abidae = A, B\n", two_pairs)
       == refusal(2, "--out would overwrite the clades")
     expect read_file("clades.txt") == "Abidae = A, B\n"
   })
 }
 
 // The expected specimens are those that the command picks without any clades.
-fn check_clades(written: [Model], outgroup: Text?, named: Str, percent: Int, seed: u32) {
-  var arguments: Text = "-t {percent} {named.chars.map(name => "-s {name}").join(" ")}"
-  var trees = copy written
-  if outgroup is some(name) {
-    arguments.add(" --outgroup {name}")
-    trees = written.map(tree => tree.rooted_on(name))
-  }
-
-  input = write_trees(written, seed)
-  aside = read_report(run_command(arguments, input: input).stdout).specimens()
-  taxa = some_taxa(trees[0].leaves(), seed)
-  expected = named_diagram(taxa, trees, aside, percent)
-  expect read_report(run_with_clades(arguments, write_taxa(taxa), input).stdout) == expected
-  expect read_picture(run_with_clades("{arguments} --svg", write_taxa(taxa), input).stdout)
-    == expected
-}
+fn check_clades(trial: Trial) { trial.expect_named_diagram(shown_apart(trial.run())) }
 
 test "named clades match the model, and change no group, count, home or specimen" (
   sample: Sample,
@@ -757,18 +768,21 @@ test "named clades match the model, and change no group, count, home or specimen
   choice: u32,
   seed: u32,
 ) with scenarios {
-  outsider = outgroup.map(number => sample.one_species(number))
-  with_tool(
-    () => check_clades(sample.models(), outsider, sample.some_species(choice), percent, seed)
-  )
+  trial = Trial {
+    written: sample.models(),
+    percent,
+    named: sample.some_species(choice),
+    outgroup: outgroup.map(number => sample.one_species(number)),
+    seed,
+  }
+
+  with_tool(() => check_clades(trial))
 }
 
 test "named clades match the model past 64 species or trees" with scenarios {
   set_time_limit(120s)
-  (tree_count, species_count) = each((4, 65), (3, 131), (70, 10))
-  seed = u32(each(1, 2, 3))
-  trees = large_trees(seed, tree_count, u8(species_count))
-  with_tool(() => check_clades(trees, none, trees[0].leaves()[species_count - 1], 50, seed))
+  large = each_large_trial()
+  with_tool(() => check_clades(Trial { ..large, named: large.last_species() }))
 }
 
 const theropods: [u8] = embed "../examples/theropods.nex"
@@ -982,9 +996,9 @@ test "the outgroup may be kept" with scenarios {
 test "a specimen that only jumps with a kept species goes back, unless it's named" with scenarios {
   input = "(((((A,(X,Y)),B),C),D),E);((((A,B),C),D),(E,(X,Y)));"
   with_tool(() => {
-    expect read_report(run_command("", input: input).stdout).specimens() == "XY"
+    expect shown_apart(run_command("", input: input)) == "XY"
     expect run_command("--keep X", input: input) == run_command("--no-search", input: input)
-    expect read_report(run_command("--keep X -s Y", input: input).stdout).specimens() == "Y"
+    expect shown_apart(run_command("--keep X -s Y", input: input)) == "Y"
   })
 }
 
@@ -996,8 +1010,8 @@ test "a kept name that the trees lack gives no result" with scenarios {
       "--keep A -s A --keep Passer",
       "--keep Turdus --keep Passer",
     )
-    expect run_command("{arguments} {each("", "--no-search", "-o out")}", input: "((A,B),(C,D));\n")
-      == refusal(1, "the trees have no species called \"Passer\"")
+    expect run_command("{arguments} {each("", "--no-search", "-o out")}", input: two_pairs)
+      == lacks_species("Passer")
     expect read_file("out") == none
   })
 }
@@ -1024,42 +1038,30 @@ test "a quoted underscore makes another species, which may be kept" with scenari
 }
 
 // Keeps about half of the specimens that the search finds, and a few of the stable species.
-fn check_keeping(written: [Model], outgroup: Text?, named: Str, percent: Int, seed: u32) {
-  var arguments: Text = "-t {percent} {named.chars.map(name => "-s {name}").join(" ")}"
-  var trees = copy written
-  if outgroup is some(name) {
-    arguments.add(" --outgroup {name}")
-    trees = written.map(tree => tree.rooted_on(name))
-  }
-
-  input = write_trees(written, seed)
-  plain = run_command(arguments, input: input)
-  usual = read_report(plain.stdout).specimens()
-  var rng = random.new(seed)
-  free = trees[0].leaves().filter(name => not named.contains(name))
+fn check_keeping(trial: Trial) {
+  plain = trial.run()
+  usual = shown_apart(plain)
+  var rng = random.new(trial.seed)
+  free = trial.species().filter(name => not trial.named.contains(name))
   kept = free.filter(name => rng.below(if usual.contains(name) { 2 } else { 5 }) == 0)
   keeps = kept.map(name => "--keep {name}")
-  keeping = "{arguments} {keeps.join(" ")}"
+  keeping = keeps.join(" ")
 
-  outcome = run_command(keeping, input: input)
-  aside = read_report(outcome.stdout).specimens()
-  expect keeping_faults(trees, named, kept.join(""), usual, aside, percent) == []
+  outcome = trial.run(keeping)
+  aside = shown_apart(outcome)
+  expect keeping_faults(trial.trees(), trial.named, kept.join(""), usual, aside, trial.percent)
+    == []
   if not kept.any(name => usual.contains(name)) { expect outcome == plain }
 
   // Nothing tells the result from one in which the same specimens were named.
-  copied = split_letters(aside).filter(name => not named.contains(name)).map(name => "-s {name}")
-  expect run_command("{arguments} {copied.join(" ")} --no-search", input: input) == outcome
+  found = free.filter(name => aside.contains(name)).join("")
+  expect trial.run("{specimen_options(found)} --no-search") == outcome
 
-  taxa = some_taxa(trees[0].leaves(), seed)
-  expected = named_diagram(taxa, trees, aside, percent)
-  expect read_report(run_with_clades(keeping, write_taxa(taxa), input).stdout) == expected
-  expect read_picture(run_with_clades("{keeping} --svg", write_taxa(taxa), input).stdout)
-    == expected
+  trial.expect_named_diagram(aside, keeping)
 
-  reordered = write_trees(written, seed +% 1)
-  expect run_command("{keeps.reversed().join(" ")} {keeping}", input: reordered) == outcome
-  expect run_command("{keeping} --no-search", input: input)
-    == run_command("{arguments} --no-search", input: input)
+  reordered = Trial { ..trial, seed: trial.seed +% 1 }
+  expect reordered.run(keeping, before: keeps.reversed().join(" ")) == outcome
+  expect trial.run("{keeping} --no-search") == trial.run("--no-search")
 }
 
 test "kept species match the model, whatever the order of options, branches and trees" (
@@ -1070,17 +1072,21 @@ test "kept species match the model, whatever the order of options, branches and 
   seed: u32,
 ) with scenarios {
   set_time_limit(120s)
-  outsider = outgroup.map(number => sample.one_species(number))
-  named = choice.map(number => sample.some_species(number)) else ""
-  with_tool(() => check_keeping(sample.models(), outsider, named, percent, seed))
+  trial = Trial {
+    written: sample.models(),
+    percent,
+    named: choice.map(number => sample.some_species(number)) else "",
+    outgroup: outgroup.map(number => sample.one_species(number)),
+    seed,
+  }
+
+  with_tool(() => check_keeping(trial))
 }
 
 test "kept species match the model past 64 species or trees" with scenarios {
   set_time_limit(120s)
-  (tree_count, species_count) = each((4, 65), (3, 131), (70, 10))
-  seed = u32(each(1, 2, 3))
-  trees = large_trees(seed, tree_count, u8(species_count))
-  with_tool(() => check_keeping(trees, none, "", 75, seed))
+  large = each_large_trial()
+  with_tool(() => check_keeping(Trial { ..large, percent: 75 }))
 }
 
 test "a TAXA block with more names than its NTAX gives no result" with scenarios {
@@ -1116,9 +1122,8 @@ test "a tree is unrooted if its mark has spaces or company, or comes last" with 
   with_tool(() => {
     tree = each("[&U ]((A,B),(C,D));", "[&U,W=1]((A,B),(C,D));", "((A,B),(C,D))[&U];")
     expect run_command("", input: "{tree}\n") == needs_outgroup(1)
-    expect run_command("", input: "((A,B),(C,D));\n((A,B),(C,D))[&u ];\n") == needs_outgroup(2)
-    expect run_command("--outgroup A", input: tree)
-      == run_command("--outgroup A", input: "((A,B),(C,D));")
+    expect run_command("", input: "{two_pairs}((A,B),(C,D))[&u ];\n") == needs_outgroup(2)
+    expect run_command("--outgroup A", input: tree) == run_command("--outgroup A", input: two_pairs)
   })
 }
 
@@ -1250,6 +1255,6 @@ test "two fossils that trade places are both shown apart" with scenarios {
       == CommandResult { stdout: expected }
 
     strict = run_command("-t 100", input: first.repeat(190) + second.repeat(10))
-    expect read_report(strict.stdout).specimens() == "XY"
+    expect shown_apart(strict) == "XY"
   })
 }
