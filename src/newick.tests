@@ -35,6 +35,10 @@ test "a mistake is reported with its place" {
   expect problem("();") == "1:2 expected a species' name"
   expect problem("(A:long,B);") == "1:4 expected a branch length"
   expect problem("(A,'B);") == "1:4 this quote is never closed"
+  expect problem("(A,B) [&R] 'x;\n(A,B)'x;") == "1:6 this quote runs on over a tree"
+  expect problem("((A,B) 'x;\n(A,B)'x;") == "1:7 this quote runs on over a tree"
+  expect problem("(A,B): [&R] long;") == "1:13 expected a branch length"
+  expect problem("A [&R] B;") == "1:8 expected ; at the end of the tree"
   expect problem("(A,B); [(A,B);") == "1:8 this comment is never closed"
   expect problem("(A,'B\nC');") == "1:4 this name has a control character in it"
 }
@@ -72,6 +76,7 @@ test weight_of {
   "[&W 2][&w=2] (A,B);"          => "2"
   "[&W 2,W 3] (A,B);"            => "2 and 3"
   "[&W,W=,W2=5,weight=2] (A,B);" => "1"
+  "[&W 2 and 3] (A,B);"          => "2 and 3"
   "([&W 2]A,B)[&W 2];"           => "1"
 }
 

@@ -74,6 +74,12 @@ test "a slip doesn't make a tree part of something that's skipped" {
   ) fails scan.ParseError { .. }
 }
 
+test "a stray END, an empty command and a BEGIN with no name open no block" {
+  stray = each("end;", ";", "begin;")
+  expect problem("{stray} begin trees; end;") == "none"
+  expect problem("{stray} title a;") == "expected BEGIN"
+}
+
 test "trees after the last block aren't skipped" {
   expect problem("begin trees; tree a = (A,B); end; (A,B);") == "expected BEGIN"
 }

@@ -2,7 +2,7 @@
 import server/scenarios { CommandResult, read_file, run_command, write_file }
 import ../samples { MajorityPercent, Sample }
 import ./tool { refusal, run_with_clades, shown_apart, three_trees, two_pairs, with_tool }
-import ./trial { Trial, each_large_trial }
+import ./trial { Trial, each_large_trial, specimen_options }
 
 test "clades are named on tips and forks, and listed for a specimen" with scenarios {
   clades = "Abidae = A, B\nAboidea = A ~ C\nCedidae = C, D\nOutsiders = O ~ A\n"
@@ -271,6 +271,21 @@ test "a clades file that's wrong, unreadable or also --out gives no result" with
     expect run_with_clades("-o ./clades.txt", "Abidae = A, B\n", two_pairs)
       == refusal(2, "--out would overwrite the clades")
     expect read_file("clades.txt") == "Abidae = A, B\n"
+  })
+}
+
+const seven_boxes: [u8] = embed "seven_boxes.svg"
+
+test "a picture with clades and lettered boxes is right to the byte" with scenarios {
+  input = """
+    ((((((A,S),(B,T)),U),(((C,V),(D,W)),Z)),X),Y);
+    ((((A,(B,T),S),U),(((C,V),(D,W)),Z)),(X,Y));
+
+    """
+  arguments = "--svg --no-search {specimen_options("STUVWXYZ")}"
+  with_tool(() => {
+    expect run_with_clades(arguments, "Abidae = A, B\nAcinae = A, C ~ B\n", input)
+      == CommandResult { stdout: seven_boxes.utf8_lossy() }
   })
 }
 

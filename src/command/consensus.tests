@@ -32,6 +32,30 @@ test "the report shows the ladder with its counts" with scenarios {
   })
 }
 
+test "2 trees of 3 don't meet a threshold of 66.6667" with scenarios {
+  input = """
+    (((A,B),C),D);
+    (((B,A),C),D);
+    (((A,C),B),D);
+
+    """
+  expected = """
+    Consensus of 3 trees of 4 species
+    A group's number is how many trees have it. It needs 3 to be drawn (at least 66.6667%).
+
+    [root]
+    ├─ D
+    └─ [3]
+       ├─ A
+       ├─ B
+       └─ C
+
+    """
+  with_tool(() => {
+    expect run_command("-t 66.6667 --no-search", input: input) == CommandResult { stdout: expected }
+  })
+}
+
 test "a threshold below half gets a warning" with scenarios {
   with_tool(() => {
     expect run_command("in -t 0.95") == CommandResult {

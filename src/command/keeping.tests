@@ -203,8 +203,24 @@ test "the outgroup may be kept" with scenarios {
 
 test "a specimen that only jumps with a kept species goes back, unless it's named" with scenarios {
   input = "(((((A,(X,Y)),B),C),D),E);((((A,B),C),D),(E,(X,Y)));"
+  expected = """
+    Consensus of 2 trees of 7 species
+    A group's number is how many trees have it. It needs 2 to be drawn (more than half).
+
+    [root]
+    ├─ A
+    ├─ B
+    ├─ C
+    ├─ D
+    ├─ E
+    └─ [2]
+       ├─ X
+       └─ Y
+
+    """
   with_tool(() => {
     expect shown_apart(run_command("", input: input)) == "XY"
+    expect run_command("--keep X", input: input) == CommandResult { stdout: expected }
     expect run_command("--keep X", input: input) == run_command("--no-search", input: input)
     expect shown_apart(run_command("--keep X -s Y", input: input)) == "Y"
   })

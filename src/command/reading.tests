@@ -12,6 +12,72 @@ test "files that each begin with a byte-order mark may be joined" with scenarios
   })
 }
 
+test "each block's numbers go by its own link, translation or file" with scenarios {
+  input = """
+    #NEXUS
+    begin taxa; title Skulls; dimensions ntax=4; taxlabels A B C D; end;
+    begin taxa; title Limbs; dimensions ntax=4; taxlabels D C B A; end;
+    begin trees; link taxa = skulls; tree a = (((1,2),3),4); end;
+    begin trees; translate 1 B, 2 A, 3 C, 4 D; tree b = (((1,2),3),4); end;
+    begin trees; tree c = (((1,2),3),4); end;
+    #NEXUS
+    begin trees; tree d = (((A,B),D),C); end;
+
+    """
+  expected = """
+    Consensus of 4 trees of 4 species
+    A group's number is how many trees have it. It needs 3 to be drawn (more than half).
+
+    [root]
+    ├─ C
+    ├─ D
+    └─ [3]
+       ├─ A
+       └─ B
+
+    """
+  with_tool(() => {
+    expect run_command("--no-search", input: input) == CommandResult { stdout: expected }
+  })
+}
+
+test "a NEXUS file that was cut short gives no result" with scenarios {
+  with_tool(() => {
+    expect run_command(
+      "",
+      input: "#NEXUS\nbegin trees;\ntree a = ((A,B),C);\ntree b = ((A,B),C);\n",
+    ) == refusal(1, "line 4, column 20: expected END; to close the block")
+  })
+}
+
+test "labels, lengths and marks in the wrong place are ignored" with scenarios {
+  input = """
+    (('Ann''s find':0.1,T._rex:2e-1)95:1[&U],C)'root [&U]':0.5[&W 2];
+
+    """
+  expected = """
+    Consensus of 1 tree of 3 species
+    A group's number is how many trees have it. It needs 1 to be drawn (more than half).
+
+    [root]
+    ├─ C
+    └─ [1]
+       ├─ Ann's find
+       └─ T. rex
+
+    """
+  with_tool(() => {
+    expect run_command("", input: input) == CommandResult { stdout: expected }
+  })
+}
+
+test "a species that a tree lacks is named" with scenarios {
+  with_tool(() => {
+    write_file("trees.tre", "((A,B),(C,Troodon));\n((A,B),C);\n")
+    expect run_command("trees.tre") == refusal(1, "tree 2 lacks \"Troodon\", which tree 1 has")
+  })
+}
+
 // Changes one byte of a valid input, or truncates the input there.
 test "damaged input is read or refused" (position: u16, new_byte: u8?) with scenarios {
   valid = each(

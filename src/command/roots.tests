@@ -84,6 +84,8 @@ test "a tree is unrooted if its mark has spaces or company, or comes last" with 
     tree = each("[&U ]((A,B),(C,D));", "[&U,W=1]((A,B),(C,D));", "((A,B),(C,D))[&U];")
     expect run_command("", input: "{tree}\n") == needs_outgroup(1)
     expect run_command("", input: "{two_pairs}((A,B),(C,D))[&u ];\n") == needs_outgroup(2)
+    expect run_command("", input: "((A,B),C);\n((A,B),C)root:0.5[&rate=1, U];\n")
+      == needs_outgroup(2)
     expect run_command("--outgroup A", input: tree) == run_command("--outgroup A", input: two_pairs)
   })
 }
