@@ -3,7 +3,7 @@ import scan { Scanner }
 import unicode
 import ./forest
 import ./groups { Group, Species }
-import ./newick
+import ./tokens
 
 // With no `outside`, the clade is the smallest branch that holds all of `inside`. Otherwise it's
 // the largest that holds all of `inside` and none of `outside`.
@@ -71,13 +71,13 @@ fn read_species(edit input: Scanner, edit listed: Set<Species>, species_names: [
 fn read_name(edit input: Scanner, expected: Str) -> Text {
   skip_spaces(edit input)
   name = if input.peek_byte() == '\'' {
-    newick.read_label(edit input)
+    tokens.read_label(edit input)
   } else {
     unicode.trim(input.eat_until_one_of(name_ends)).replace("_", " ")
   }
 
   if name.is_blank() { fail input.error("expected {expected}") }
-  if name.chars.any(c => c.is_unsafe_to_print()) { fail input.error(newick.control_in_name) }
+  if name.chars.any(c => c.is_unsafe_to_print()) { fail input.error(tokens.control_in_name) }
 
   skip_spaces(edit input)
   name

@@ -1,5 +1,6 @@
 // Reads trees in Newick notation, such as `(Allosaurus,(Velociraptor,Archaeopteryx));`.
 import scan { Scanner }
+import ./tokens { eat, read_label, read_name, skip_spaces_and_comments }
 
 // The leaves from `from` up to but not including `to`, which one pair of parentheses encloses.
 pub data Span { from: Size, to: Size }
@@ -84,20 +85,14 @@ spec fn WrittenTree.part_at_first_fork(self, a: Int, b: Int) -> Bool {
   }
 }
 
-pub const runaway_quote = "this quote runs on over a tree"
-pub const control_in_name = "this name has a control character in it"
 const default_weight = "1"
-const word_ends = ascii_set("()[]',:; \t\r\n")
 
 // Reads every tree in the text. Fails with a `scan.ParseError`.
 pub fn read_trees(text: Str) -> List<WrittenTree> {
   var input = scan.new(text), trees = List<WrittenTree>()
-  while has_more(input) { trees.push(read_tree(edit input)) }
+  while tokens.has_more(input) { trees.push(read_tree(edit input)) }
   trees
 }
-
-// Looks ahead in a copy of the Scanner, since `read_tree` has to see the comments before a tree.
-pub fn has_more(take input: Scanner) -> Bool { next_byte(edit input) is not none }
 
 // Reads one tree and its semicolon. It doesn't recurse, so a tree may be of any depth.
 // `marks` has any that were read before the call.
@@ -161,10 +156,8 @@ spec fn can_go_on(spans: [Span], open: [Size], leaf_count: Int) -> Bool {
 
 // Skips spaces and comments, and adds any `U`, `R` or weight among their items to `marks`.
 pub fn read_marks(edit input: Scanner, edit marks: Marks) {
-  while input.skip_to_token() == '[' {
-    start = input.offset()
-    skip_comment(edit input)
-    for item in items_of(input.text_since(start)) {
+  while tokens.read_comment(edit input) is some(comment) {
+    for item in items_of(comment) {
       if item == "u" { marks.rooting = combine_marks(marks.rooting, :unrooted) }
       if item == "r" { marks.rooting = combine_marks(marks.rooting, :rooted) }
       if weight_in(item) is some(weight) { marks.weights.push_unique(weight) }
@@ -202,69 +195,21 @@ fn items_of(comment: Str) -> List<Text> {
   items.map(item => item.trim().lower_ascii())
 }
 
-pub fn read_name(edit input: Scanner) -> Text {
-  _ = next_byte(edit input)
-  start = input.offset()
-  name = read_label(edit input)
-  if name.is_blank() { fail input.error_at(start, "expected a species' name") }
-  if name.chars.any(c => c.is_unsafe_to_print()) { fail input.error_at(start, control_in_name) }
-
-  name
-}
-
-// Returns "" if there's no label. Outside quotes, an underscore stands for a space.
-pub fn read_label(edit input: Scanner) -> Text {
-  if next_byte(edit input) != '\'' { return input.eat_until_one_of(word_ends).replace("_", " ") }
-
-  start = input.offset()
-  var pieces = List<Text>()
-  while input.eat("'") {  // Two quotes in a row stand for one.
-    pieces.push(input.eat_until('\''))
-    if not input.eat("'") { fail input.error_at(start, "this quote is never closed") }
-  }
-
-  pieces.join("'")
-}
-
 // A group's own label is a name or an earlier support value. One that goes on past a semicolon and
 // a line's end began with a stray apostrophe.
 fn skip_group_label(edit input: Scanner) {
   start = input.offset()
   label = read_label(edit input)
   if label.has(';') and (label.has('\n') or label.has('\r')) {
-    fail input.error_at(start, runaway_quote)
+    fail input.error_at(start, tokens.runaway_quote)
   }
 }
 
 fn skip_length(edit input: Scanner) {
   if not eat(edit input, ":") { return }
-  _ = next_byte(edit input)
+  skip_spaces_and_comments(edit input)
   start = input.offset()
-  if input.eat_until_one_of(word_ends).to_float() is none {
+  if tokens.read_word(edit input).to_float() is none {
     fail input.error_at(start, "expected a branch length")
-  }
-}
-
-// Consumes the punctuation if it's the next token, and returns whether it was.
-pub fn eat(edit input: Scanner, punctuation: Str) -> Bool {
-  _ = next_byte(edit input)
-  input.eat(punctuation)
-}
-
-// Skips spaces and comments, and returns the byte that follows without consuming it.
-pub fn next_byte(edit input: Scanner) -> u8? {
-  while input.skip_to_token() == '[' { skip_comment(edit input) }
-  input.peek_byte()
-}
-
-// These comments nest, which the Scanner's own don't.
-fn skip_comment(edit input: Scanner) {
-  start = input.offset()
-  var depth = 0
-  loop {
-    c = input.next() else fail input.error_at(start, "this comment is never closed")
-    if c == '[' { depth += 1 }
-    if c == ']' { depth -= 1 }
-    if depth == 0 { return }
   }
 }

@@ -1,6 +1,7 @@
 // Reads the trees in a NEXUS file, such as PAUP* and MrBayes write, and skips everything else.
 import scan { Scanner }
-import ./newick { Marks, Rooting, WrittenTree, eat, read_label, read_marks, read_name }
+import ./newick { Marks, Rooting, WrittenTree, read_marks }
+import ./tokens { eat, read_label, read_name }
 
 const keyword_letters = ascii_set_where(c => c.is_letter() or c.is_digit() or c is '_' | '#')
 const tree_name_ends = ascii_set("=;['")
@@ -26,7 +27,7 @@ pub fn read_trees(text: Str) -> List<WrittenTree> {
   var input = scan.new(text), trees = List<WrittenTree>(), block = ""
   var taxa_blocks = List<TaxaBlock>()  // those of the current file, since several may be joined
   var taxa: NameList? = none, translation: NameList? = none, block_rooting = Rooting.unstated
-  while newick.has_more(input) {
+  while tokens.has_more(input) {
     var marks = Marks {}
     read_marks(edit input, edit marks)
     start = input.offset()
@@ -141,7 +142,7 @@ fn read_properties(edit input: Scanner, edit rooting: Rooting) {
   var previous = ""
   while not eat(edit input, ";") {
     token = read_property_token(edit input)
-    is_value = previous == "=" and newick.next_byte(edit input) != '='
+    is_value = previous == "=" and tokens.next_byte(edit input) != '='
     if token == "rooted" and not is_value { rooting = read_rooted_value(edit input) }
     previous = token
   }
@@ -149,7 +150,7 @@ fn read_properties(edit input: Scanner, edit rooting: Rooting) {
 
 fn read_rooted_value(edit input: Scanner) -> Rooting {
   if not eat(edit input, "=") { fail input.error("expected = after ROOTED") }
-  _ = newick.next_byte(edit input)
+  tokens.skip_spaces_and_comments(edit input)
   start = input.offset()
   match read_property_token(edit input)[..] {
     "yes" => :rooted
@@ -277,7 +278,7 @@ fn skip_quote(edit input: Scanner, block: Str) {
   quoted = read_label(edit input)
   if quoted.lower_ascii().words().list().join(" ").contains("begin trees")
       or (block == "trees" and has_tree_command(quoted)) {
-    fail input.error_at(start, newick.runaway_quote)
+    fail input.error_at(start, tokens.runaway_quote)
   }
 }
 

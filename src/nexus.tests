@@ -459,7 +459,7 @@ test "PROPERTIES doesn't run on over trees or their names" {
   expect problem("begin trees; properties rooted=yes {next} end;")
     == "this isn't in a TREE or TRANSLATE command"
   expect problem("begin trees; properties by='; tree t = (A,B); properties by='; end;")
-    == newick.runaway_quote
+    == tokens.runaway_quote
   expect problem(`begin trees; properties by="; tree t = (A,B); properties by="; end;`)
     == "this quote isn't closed before the ;"
 }
