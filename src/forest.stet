@@ -145,7 +145,7 @@ pub fn Forest.of(written: [WrittenTree], outgroup_name: Str? = none) -> Forest {
   // No tree is counted from a root that means nothing, or from another than the one asked for.
   claim if succeeds {
     match outgroup_name {
-      none => every tree in written { tree.rooting != :unrooted }
+      none => every tree in written { tree.marks.rooting != :unrooted }
       some(name) =>
         number_of(result.names, name) is some(outsider) and means(name, outsider, result.names)
     }
@@ -154,13 +154,14 @@ pub fn Forest.of(written: [WrittenTree], outgroup_name: Str? = none) -> Forest {
   // Trees with different weights are never counted as equals.
   claim if succeeds {
     every a in written {
-      every b in written { a.weight == b.weight }
+      every b in written { a.marks.weight() == b.marks.weight() }
     }
   }
 
   first = written.first() else fail Problem.no_trees
-  if written.find_where(tree => tree.weight != first.weight) is some(at) {
-    fail Problem.unequal_weight(at + 1, written[at].weight, first.weight)
+  weight = first.marks.weight()
+  if written.find_where(tree => tree.marks.weight() != weight) is some(at) {
+    fail Problem.unequal_weight(at + 1, written[at].marks.weight(), weight)
   }
 
   names = Set.of(first.leaves).keys().sorted()
@@ -173,7 +174,7 @@ pub fn Forest.of(written: [WrittenTree], outgroup_name: Str? = none) -> Forest {
   for index, tree in written {
     invariant trees.size == index
 
-    if tree.rooting == :unrooted and outgroup is none { fail Problem.no_root(index + 1) }
+    if tree.marks.rooting == :unrooted and outgroup is none { fail Problem.no_root(index + 1) }
     leaves = number_leaves(tree.leaves, numbers, index + 1)
     prove has_each_once(tree, names)
     var groups = enclosed_groups(leaves, tree.spans)

@@ -48,15 +48,15 @@ test "a tree may be very deep" {
 }
 
 test "a comment that only mentions the mark doesn't make a tree unrooted" {
-  expect read_trees("[was [&U] before] [&R] (A,(B,C));")[0].rooting == :rooted
+  expect read_trees("[was [&U] before] [&R] (A,(B,C));")[0].marks.rooting == :rooted
 }
 
 test "a tree with both marks is unrooted" {
-  expect read_trees("[&R][&U] A; [&u][&r] A; [&r] A; A;").map(tree => tree.rooting)
+  expect read_trees("[&R][&U] A; [&u][&r] A; [&r] A; A;").map(tree => tree.marks.rooting)
     == [:unrooted, :unrooted, :rooted, :unstated]
 }
 
-fn rooting_of(text: Str) -> Rooting { read_trees(text)[0].rooting }
+fn rooting_of(text: Str) -> Rooting { read_trees(text)[0].marks.rooting }
 
 test rooting_of {
   "[&R] (A,B) [&U];"   => :unrooted
@@ -69,7 +69,7 @@ test rooting_of {
   `[&U,x={"] (A,B);`   => :unrooted
 }
 
-fn weight_of(text: Str) -> Text { read_trees(text)[0].weight }
+fn weight_of(text: Str) -> Text { read_trees(text)[0].marks.weight() }
 
 test weight_of {
   "[&W 1E-3] (A,B);"             => "1e-3"

@@ -1,6 +1,7 @@
 // Reads the trees in a NEXUS file, such as PAUP* and MrBayes write, and skips everything else.
 import scan { Scanner }
-import ./newick { Marks, Rooting, WrittenTree, read_marks }
+import ./marks { Marks, Rooting }
+import ./newick { WrittenTree }
 import ./tokens { eat, read_label, read_name }
 
 const keyword_letters = ascii_set_where(c => c.is_letter() or c.is_digit() or c is '_' | '#')
@@ -28,8 +29,8 @@ pub fn read_trees(text: Str) -> List<WrittenTree> {
   var taxa_blocks = List<TaxaBlock>()  // those of the current file, since several may be joined
   var taxa: NameList? = none, translation: NameList? = none, block_rooting = Rooting.unstated
   while tokens.has_more(input) {
-    var marks = Marks {}
-    read_marks(edit input, edit marks)
+    var marks = Marks()
+    marks.read_comments(edit input)
     start = input.offset()
     match (block[..], input.eat_while(keyword_letters).lower_ascii()[..]) {
       ("", "#nexus") => {
@@ -51,7 +52,7 @@ pub fn read_trees(text: Str) -> List<WrittenTree> {
       ("trees", "tree") =>
         trees.push(read_tree(edit input, translation, taxa, block_rooting, marks))
       ("trees", "utree") => {
-        marks.rooting = :unrooted
+        marks.add_rooting(:unrooted)
         trees.push(read_tree(edit input, translation, taxa, block_rooting, marks))
       }
       ("", "begin") => {
@@ -104,7 +105,7 @@ fn read_tree(
   }
 
   loop {
-    read_marks(edit input, edit marks)
+    marks.read_comments(edit input)
     if input.eat("=") { break }
     match input.peek_byte() {
       none | some(';') => fail input.error("expected = after the tree's name")
@@ -115,7 +116,7 @@ fn read_tree(
 
   start = input.offset()
   var tree = newick.read_tree(edit input, marks)
-  if tree.rooting == :unstated { tree.rooting = block_rooting }
+  if tree.marks.rooting == :unstated { tree.marks.add_rooting(block_rooting) }
   for edit leaf in tree.leaves {
     if (translation?.by_key.get(leaf) else taxa?.by_key.get(leaf)) is some(name) {
       leaf = name

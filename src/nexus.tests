@@ -302,7 +302,8 @@ test "a link that leaves several TAXA blocks to guess from is refused" {
 }
 
 test "a tree is unrooted even if its mark comes before the equals sign" {
-  expect read_trees("#NEXUS begin trees; tree t [&U] = (A,B,(C,D)); end;")[0].rooting == :unrooted
+  expect read_trees("#NEXUS begin trees; tree t [&U] = (A,B,(C,D)); end;")[0].marks.rooting
+    == :unrooted
 }
 
 test "a mark counts anywhere before the tree's branches, but not as part of a word or a note" {
@@ -319,7 +320,7 @@ test "a mark counts anywhere before the tree's branches, but not as part of a wo
   var parts: List<Text> = ["tree ", "*", each("t", "'t [&U]'"), "=", "(A,B,C);"]
   parts.insert(each(0..parts.size), comments)
   trees = read_trees("#NEXUS begin trees; {parts.join(each("", " "))} tree next = (A,B,C); end;")
-  expect trees.map(tree => tree.rooting) == [rooting, :unstated]
+  expect trees.map(tree => tree.marks.rooting) == [rooting, :unstated]
 }
 
 // Returns a file of two trees, with the comment at one of the first's gaps, and which part it's in.
@@ -358,7 +359,7 @@ test "the item U or R marks its own tree, from anywhere outside the parentheses"
   var rng = random.new(seed)
   (item, rooting) = each(("U", Rooting.unrooted), ("R", Rooting.rooted), ("", Rooting.unstated))
   (file, region) = with_comment(comment_with(item, edit rng), in_nexus, edit rng)
-  expect read_either(file).map(tree => tree.rooting)
+  expect read_either(file).map(tree => tree.marks.rooting)
     == [if region == :inside { :unstated } else { rooting }, :unstated]
 }
 
