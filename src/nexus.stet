@@ -9,15 +9,30 @@ const tree_name_ends = ascii_set("=;['")
 const double_quote_ends = ascii_set(`";`)  // If it ran past a semicolon, it could hide trees.
 const unclosed_block = "expected END; to close the block"
 
+// The word that begins a command, in lower case, and what the comments before it say.
+type Command { keyword: Text, start: Size, marks: Marks }
+
+// The block that's being read, with what it has said so far. All of that ends with the block.
+type Block = outside | taxa(TaxaBlock) | trees(TreesBlock) | other
+
 type TaxaBlock {
   title: Text = "",                 // in lower case, or "" if there is none
   labels: List<Text>? = none,       // none if there's no TAXLABELS
   declared_counts: List<Int> = [],  // what each NTAX says
 }
 
+// These apply to the block's next tree.
+type TreesBlock { names: TipNames, rooting: Rooting = :unstated }
+
+// What a tree's tips may stand for. The translation outranks the TAXA block.
+type TipNames { translation: NameList? = none, taxa: NameList? }
+
 // The names in a TRANSLATE or a TAXLABELS, and what stands for them in a tree.
 type NameList { names: Set<Text>, by_key: Map<Text, Text> }
   claim every _, name in @by_key { @names.has(name) }
+
+// Less may be skipped in a TREES block, where a slip could lose trees or their names.
+type Surroundings = among_trees | elsewhere
 
 pub fn is_nexus(text: Str) -> Bool {
   text.trim_start().first_bytes(6).equals_no_case_ascii("#NEXUS")
@@ -25,102 +40,129 @@ pub fn is_nexus(text: Str) -> Bool {
 
 // Fails with a `scan.ParseError`.
 pub fn read_trees(text: Str) -> List<WrittenTree> {
-  var input = scan.new(text), trees = List<WrittenTree>(), block = ""
+  var input = scan.new(text), trees = List<WrittenTree>(), block = Block.outside
   var taxa_blocks = List<TaxaBlock>()  // those of the current file, since several may be joined
-  var taxa: NameList? = none, translation: NameList? = none, block_rooting = Rooting.unstated
   while tokens.has_more(input) {
-    var marks = Marks()
-    marks.read_comments(edit input)
-    start = input.offset()
-    match (block[..], input.eat_while(keyword_letters).lower_ascii()[..]) {
-      ("", "#nexus") => {
+    command = read_keyword(edit input)
+    match command.keyword[..] {
+      "#nexus" | "begin" if block is not :outside =>
+        fail input.error_at(command.start, unclosed_block)
+      "#nexus" => {
         taxa_blocks.clear()
         continue
       }
-      ("taxa", "title") => {
-        taxa_blocks[taxa_blocks.size - 1].title = read_name(edit input).lower_ascii()
-        skip_command(edit input, block)
-      }
-      ("taxa", "dimensions") =>
-        taxa_blocks[taxa_blocks.size - 1].declared_counts += read_dimensions(edit input)
-      ("taxa", "taxlabels") => taxa_blocks[taxa_blocks.size - 1].labels = read_taxa(edit input)
-      ("trees", "link") => if read_link(edit input, taxa_blocks) is some(at) {
-        taxa = taxa_blocks[at].numbered()
-      }
-      ("trees", "translate") => translation = read_translation(edit input)
-      ("trees", "properties") => read_properties(edit input, edit block_rooting)
-      ("trees", "tree") =>
-        trees.push(read_tree(edit input, translation, taxa, block_rooting, marks))
-      ("trees", "utree") => {
-        marks.add_rooting(:unrooted)
-        trees.push(read_tree(edit input, translation, taxa, block_rooting, marks))
-      }
-      ("", "begin") => {
-        block = read_label(edit input).lower_ascii()
-        if block == "taxa" { taxa_blocks.push(TaxaBlock {}) }
-        taxa = taxa_blocks.last()?.numbered()
-        translation = none
-        block_rooting = :unstated
-        if not eat(edit input, ";") { fail input.error("expected ;") }
-      }
-      (_, "end" | "endblock") => {
-        if block == "taxa" and taxa_blocks[taxa_blocks.size - 1].miscount() is some(message) {
-          fail input.error_at(start, message)
+      "begin" => block = read_begin(edit input, taxa_blocks)
+      "end" | "endblock" => {
+        if block is :taxa(taxa) {
+          if taxa.miscount() is some(message) { fail input.error_at(command.start, message) }
+          taxa_blocks.push(taxa)
         }
 
-        block = ""
-        if not eat(edit input, ";") { fail input.error("expected ;") }
+        block = :outside
+        expect_semicolon(edit input)
       }
-      (_, "tree" | "utree") => fail input.error("this tree is outside a TREES block")
-      (_, "#nexus" | "begin") => fail input.error_at(start, unclosed_block)
-      (_, "") if input.peek_byte() == ';' => _ = input.next()
-      ("", _) => fail input.error_at(start, "expected BEGIN")
-      ("trees", "") => fail input.error("expected a command, such as TREE")
-      else => skip_command(edit input, block)
+      "tree" | "utree" if block is not :trees(_) =>
+        fail input.error("this tree is outside a TREES block")
+      "" if input.peek_byte() == ';' => _ = input.next()
+      else => match edit block {
+        :outside => fail input.error_at(command.start, "expected BEGIN")
+        :taxa(taxa) => taxa.read_command(edit input, command)
+        :trees(current) => current.read_command(edit input, command, taxa_blocks, edit trees)
+        :other => skip_command(edit input, :elsewhere)
+      }
     }
 
-    if input.text_since(start).upper_ascii().contains("#NEXUS") {
-      fail input.error_at(start, "this command runs on into the next file")
+    if input.text_since(command.start).upper_ascii().contains("#NEXUS") {
+      fail input.error_at(command.start, "this command runs on into the next file")
     }
   }
 
   // A file that was cut short would give counts of only some of its trees.
-  if not block.is_empty() { fail input.error("expected END; to close the block") }
+  if block is not :outside { fail input.error(unclosed_block) }
   trees
 }
 
-// Reads `name = tree;`, and gives the leaves their full names. A tree's marks outrank its block.
-fn read_tree(
-  edit input: Scanner,
-  translation: NameList?,
-  taxa: NameList?,
-  block_rooting: Rooting,
-  take marks: Marks,
-) -> WrittenTree {
-  // Where names are listed, no species is called by a number that isn't one of them.
-  claim if succeeds and (translation is not none or taxa is not none) {
-    every leaf in result.leaves {
-      not is_number(leaf) or lists(translation, leaf) or lists(taxa, leaf)
+fn read_keyword(edit input: Scanner) -> Command {
+  var marks = Marks()
+  marks.read_comments(edit input)
+  start = input.offset()
+  Command { keyword: input.eat_while(keyword_letters).lower_ascii(), start, marks }
+}
+
+// Reads the block's name and the semicolon. With no name, no block begins.
+fn read_begin(edit input: Scanner, taxa_blocks: [TaxaBlock]) -> Block {
+  name = read_label(edit input).lower_ascii()
+  expect_semicolon(edit input)
+  match name[..] {
+    "" => :outside
+    "taxa" => :taxa(TaxaBlock {})
+    "trees" => :trees(TreesBlock { names: TipNames { taxa: taxa_blocks.last()?.numbered() } })
+    else => :other
+  }
+}
+
+fn expect_semicolon(edit input: Scanner) {
+  if not eat(edit input, ";") { fail input.error("expected ;") }
+}
+
+fn TaxaBlock.read_command(edit self, edit input: Scanner, command: Command) {
+  match command.keyword[..] {
+    "title" => {
+      @title = read_name(edit input).lower_ascii()
+      skip_command(edit input, :elsewhere)
     }
+    "dimensions" => @declared_counts += read_dimensions(edit input)
+    "taxlabels" => @labels = read_taxa(edit input)
+    else => skip_command(edit input, :elsewhere)
+  }
+}
+
+// If the command is a tree, it's added to `trees`.
+fn TreesBlock.read_command(
+  edit self,
+  edit input: Scanner,
+  command: Command,
+  taxa_blocks: [TaxaBlock],
+  edit trees: List<WrittenTree>,
+) {
+  match command.keyword[..] {
+    "link" => if read_link(edit input, taxa_blocks) is some(at) {
+      @names.taxa = taxa_blocks[at].numbered()
+    }
+    "translate" => @names.translation = read_translation(edit input)
+    "properties" => read_properties(edit input, edit @rooting)
+    "tree" | "utree" => trees.push(@read_tree(edit input, command))
+    "" => fail input.error("expected a command, such as TREE")
+    else => skip_command(edit input, :among_trees)
+  }
+}
+
+// Reads `name = tree;`, and gives the leaves their full names. A tree's marks outrank its block.
+fn TreesBlock.read_tree(self, edit input: Scanner, command: Command) -> WrittenTree {
+  // Where names are listed, no species is called by a number that isn't one of them.
+  claim if succeeds and (@names.translation is not none or @names.taxa is not none) {
+    every leaf in result.leaves { not is_number(leaf) or @names.lists(leaf) }
   }
 
+  var marks = copy command.marks
+  if command.keyword == "utree" { marks.add_rooting(:unrooted) }
   loop {
     marks.read_comments(edit input)
     if input.eat("=") { break }
     match input.peek_byte() {
       none | some(';') => fail input.error("expected = after the tree's name")
-      some('\'') => skip_quote(edit input, "trees")
+      some('\'') => skip_quote(edit input, :among_trees)
       else => _ = input.eat_until_one_of(tree_name_ends)
     }
   }
 
   start = input.offset()
   var tree = newick.read_tree(edit input, marks)
-  if tree.marks.rooting == :unstated { tree.marks.add_rooting(block_rooting) }
+  if tree.marks.rooting == :unstated { tree.marks.add_rooting(@rooting) }
   for edit leaf in tree.leaves {
-    if (translation?.by_key.get(leaf) else taxa?.by_key.get(leaf)) is some(name) {
+    if @names.full_name(leaf) is some(name) {
       leaf = name
-    } else if is_stray_number(leaf, translation, taxa) {
+    } else if @names.is_stray_number(leaf) {
       fail input.error_at(start, "this tree's species {leaf} isn't in TRANSLATE or TAXLABELS")
     }
   }
@@ -128,15 +170,22 @@ fn read_tree(
   tree
 }
 
+fn TipNames.full_name(self, tip: Str) -> Text? {
+  @translation?.by_key.get(tip) else @taxa?.by_key.get(tip)
+}
+
 // Where no names are listed, a number is a name like any other.
-fn is_stray_number(tip: Str, translation: NameList?, taxa: NameList?) -> Bool {
-  if translation is none and taxa is none { return false }
-  is_number(tip) and not lists(translation, tip) and not lists(taxa, tip)
+fn TipNames.is_stray_number(self, tip: Str) -> Bool {
+  if @translation is none and @taxa is none { return false }
+  is_number(tip) and not @lists(tip)
+}
+
+fn TipNames.lists(self, name: Str) -> Bool {
+  (@translation is some(translated) and translated.names.has(name))
+    or (@taxa is some(labeled) and labeled.names.has(name))
 }
 
 fn is_number(tip: Str) -> Bool { tip.bytes.all(byte => byte.is_digit()) }
-
-fn lists(list: NameList?, name: Str) -> Bool { list is some(given) and given.names.has(name) }
 
 // Sets `rooting` at each `rooted=yes` or `rooted=no`, and skips the other properties.
 fn read_properties(edit input: Scanner, edit rooting: Rooting) {
@@ -169,7 +218,7 @@ fn read_property_token(edit input: Scanner) -> Text {
       fail input.error_at(start, "this quote isn't closed before the ;")
     }
   } else if input.eat_chars_while(is_in_property_word).is_empty() {
-    skip_quote_or_char(edit input, "trees")
+    skip_quote_or_char(edit input, :among_trees)
   }
 
   input.text_since(start).trim_chars("'").lower_ascii()
@@ -184,7 +233,7 @@ fn read_dimensions(edit input: Scanner) -> List<Int> {
   var counts = List<Int>()
   while not eat(edit input, ";") {
     word = input.eat_while(keyword_letters)
-    if word.is_empty() { skip_quote_or_char(edit input, "taxa") }
+    if word.is_empty() { skip_quote_or_char(edit input, :elsewhere) }
     if not word.equals_no_case_ascii("ntax") { continue }
 
     _ = eat(edit input, "=")
@@ -258,27 +307,27 @@ fn read_translation(edit input: Scanner) -> NameList {
   NameList { names: Set.of(by_key.values()), by_key }
 }
 
-fn skip_command(edit input: Scanner, block: Str) {
-  while not eat(edit input, ";") { skip_quote_or_char(edit input, block) }
+fn skip_command(edit input: Scanner, surroundings: Surroundings) {
+  while not eat(edit input, ";") { skip_quote_or_char(edit input, surroundings) }
 }
 
 // Fails if a missing semicolon or a misspelt command would take trees or their names with it.
-fn skip_quote_or_char(edit input: Scanner, block: Str) {
+fn skip_quote_or_char(edit input: Scanner, surroundings: Surroundings) {
   match input.peek_byte() {
     none => fail input.error("expected ;")
-    some('(' | ')' | ',') if block == "trees" =>
+    some('(' | ')' | ',') if surroundings is :among_trees =>
       fail input.error("this isn't in a TREE or TRANSLATE command")
-    some('\'') => skip_quote(edit input, block)
+    some('\'') => skip_quote(edit input, surroundings)
     else => _ = input.next()
   }
 }
 
 // Two stray apostrophes quote all that's between them, so this fails if that has trees in it.
-fn skip_quote(edit input: Scanner, block: Str) {
+fn skip_quote(edit input: Scanner, surroundings: Surroundings) {
   start = input.offset()
   quoted = read_label(edit input)
   if quoted.lower_ascii().words().list().join(" ").contains("begin trees")
-      or (block == "trees" and has_tree_command(quoted)) {
+      or (surroundings is :among_trees and has_tree_command(quoted)) {
     fail input.error_at(start, tokens.runaway_quote)
   }
 }
