@@ -8,35 +8,35 @@ pub const name_font = 14
 pub const small_font = 11
 pub const clade_font = 12
 pub const name_gap = 7  // between a branch's tip and its name
-pub const marker_height = 16
-pub const card_padding = 10
-pub const card_line_height = 18
+pub const badge_height = 16
+pub const box_padding = 10
+pub const box_line_height = 18
 pub const listing_line_height = 16
 pub const listing_gap = 6  // above a listing
 pub const listing_indent = 10
 const row_height = 28
-const marker_gap = 4
-const card_gap = 14
-const gutter = 50                     // between the cards and the tree
-const most_cards_without_letters = 6  // The picture has this many colors.
+const badge_gap = 4
+const box_gap = 14
+const gutter = 50                     // between the boxes and the tree
+const most_boxes_without_letters = 6  // The picture has this many colors.
 
 // The horizontal line that leads to a node. A fork or a name is at its right end.
 pub data Branch { left: Int, right: Int, y: Int }
 
-// The badge at one of a wanderer's homes, and its center.
-pub data Marker { wanderer: Size, home: Home, x: Int, y: Int }
+// The count at one of a wanderer's homes, and its center.
+pub data Badge { wanderer: Size, home: Home, x: Int, y: Int }
 
-// The box with a wanderer's names. Cards are left of the root, so their lines cross no species'
+// It has a wanderer's names. Boxes are left of the root, so their lines cross no species'
 // name.
-pub data Card { top: Int, width: Int, height: Int, letter: Text? = none }
+pub data SpecimenBox { top: Int, width: Int, height: Int, letter: Text? = none }
 
 // A heading with clades below it.
 pub data Listing { heading: Text, items: List<Text> }
 
 pub data Layout {
-  branches: List<Branch>,  // one for each of the ladder's nodes
-  cards: List<Card>,       // one for each wanderer
-  markers: List<Marker>,
+  branches: List<Branch>,    // one for each of the ladder's nodes
+  boxes: List<SpecimenBox>,  // one for each wanderer
+  badges: List<Badge>,
   footer_top: Int,  // where any unplaced clades are listed, clear of the dashed lines
   width: Int,
   height: Int,
@@ -65,8 +65,8 @@ fn Listing.width(self) -> Int {
 
 pub fn Listing.height(self) -> Int { listing_gap + (@items.size + 1) * listing_line_height }
 
-// What a card says below its caption.
-pub fn card_listings(summary: Summary, wanderer: Wanderer) -> List<Listing> {
+// What a box says below its caption.
+pub fn box_listings(summary: Summary, wanderer: Wanderer) -> List<Listing> {
   if summary.clades is none { return [] }
   wanderer.members.members().map(specimen => {
     items = summary.clades_of(specimen)
@@ -83,7 +83,7 @@ pub fn footer(summary: Summary) -> Listing? {
   if items.is_empty() { none } else { Listing { heading: "Not placed:", items } }
 }
 
-pub fn has_letters(summary: Summary) -> Bool { summary.wanderers.size > most_cards_without_letters }
+pub fn has_letters(summary: Summary) -> Bool { summary.wanderers.size > most_boxes_without_letters }
 
 // Counts from 0, as a to z, then aa, ab and so on.
 fn letter_at(position: Size) -> Text {
@@ -91,36 +91,36 @@ fn letter_at(position: Size) -> Text {
   if position < 26 { "{last}" } else { "{letter_at(position / 26 - 1)}{last}" }
 }
 
-// There's room for any card's letter and a space after it, if the cards have letters.
+// There's room for any box's letter and a space after it, if the boxes have letters.
 fn letter_room(summary: Summary, font_size: Int) -> Int {
   if not has_letters(summary) { return 0 }
   text_width("m".repeat(letter_at(summary.wanderers.size - 1).size) + " ", font_size)
 }
 
-// Returns how far into a card its texts begin, which is past any letter.
-pub fn card_indent(summary: Summary) -> Int { card_padding + letter_room(summary, name_font) }
+// Returns how far into a box its texts begin, which is past any letter.
+pub fn box_indent(summary: Summary) -> Int { box_padding + letter_room(summary, name_font) }
 
 // There's room for the largest possible count.
 fn count_width(summary: Summary) -> Int { text_width("{summary.tree_count}", small_font) + 10 }
 
-pub fn marker_width(summary: Summary) -> Int {
+pub fn badge_width(summary: Summary) -> Int {
   letter_room(summary, small_font) + count_width(summary)
 }
 
 pub fn Layout.of(summary: Summary) -> Layout {
   residents = homes_by_node(summary)
-  card_width = widest_card(summary)
+  box_width = widest_box(summary)
   branches = place_branches(
     summary,
     residents,
-    if summary.wanderers.is_empty() { 0 } else { card_width + gutter },
+    if summary.wanderers.is_empty() { 0 } else { box_width + gutter },
   )
-  cards = place_cards(summary, branches, card_width)
+  boxes = place_boxes(summary, branches, box_width)
 
   species = summary.names_in(summary.ladder.nodes[summary.ladder.root()].members)
   tips = branches[0].right  // The first node is a species.
   var height = species.size * row_height
-  for card in cards { height = max(height, card.top + card.height) }
+  for box in boxes { height = max(height, box.top + box.height) }
 
   var width = tips + name_gap + widest(species, name_font)
   footer_top = height + row_height / 2
@@ -130,9 +130,9 @@ pub fn Layout.of(summary: Summary) -> Layout {
   }
 
   Layout {
-    markers: place_markers(residents, branches, marker_width(summary)),
+    badges: place_badges(residents, branches, badge_width(summary)),
     branches,
-    cards,
+    boxes,
     footer_top,
     width,
     height,
@@ -160,10 +160,10 @@ fn homes_by_node(summary: Summary) -> List<List<Resident>> {
   residents
 }
 
-// A branch is as long as its count, clades and markers need, and then the tips are lined up.
+// A branch is as long as its count, clades and badges need, and then the tips are lined up.
 fn place_branches(summary: Summary, residents: [List<Resident>], left: Int) -> List<Branch> {
   ladder = summary.ladder
-  slot = marker_width(summary) + marker_gap
+  slot = badge_width(summary) + badge_gap
   var branches = heights(ladder).map(y => Branch { left, right: left, y }), tips = left
   for step in ladder.outline() {
     right =
@@ -196,8 +196,8 @@ fn heights(ladder: Ladder) -> List<Int> {
   ys
 }
 
-// Returns how far along a branch its count begins, which clears a marker on the fork before it.
-pub fn count_indent(summary: Summary) -> Int { marker_width(summary).ceil_div(2) + 2 }
+// Returns how far along a branch its count begins, which clears a badge on the fork before it.
+pub fn count_indent(summary: Summary) -> Int { badge_width(summary).ceil_div(2) + 2 }
 
 fn count_room(summary: Summary) -> Int { count_indent(summary) + count_width(summary) }
 
@@ -208,53 +208,53 @@ pub fn clade_indent(summary: Summary, node: NodeId) -> Int {
 
 fn label_room(summary: Summary, node: NodeId) -> Int {
   label = summary.clade_label(node) else return count_room(summary)
-  clade_indent(summary, node) + clade_width(label) + marker_gap
+  clade_indent(summary, node) + clade_width(label) + badge_gap
 }
 
-fn place_markers(residents: [List<Resident>], branches: [Branch], width: Int) -> List<Marker> {
-  var markers = List<Marker>()
+fn place_badges(residents: [List<Resident>], branches: [Branch], width: Int) -> List<Badge> {
+  var badges = List<Badge>()
   for node, here in residents {
     var x = branches[node].right
-    if here.all(((_, home)) => home.place.attachment is :beside) { x -= width / 2 + marker_gap }
+    if here.all(((_, home)) => home.place.attachment is :beside) { x -= width / 2 + badge_gap }
     for (wanderer, home) in reverse here {
-      markers.push(Marker { wanderer, home, x, y: branches[node].y })
-      x -= width + marker_gap
+      badges.push(Badge { wanderer, home, x, y: branches[node].y })
+      x -= width + badge_gap
     }
   }
 
-  markers
+  badges
 }
 
-fn widest_card(summary: Summary) -> Int {
+fn widest_box(summary: Summary) -> Int {
   names = summary.wanderers.flat_map(wanderer => summary.names_in(wanderer.members))
   captions = summary.wanderers.map(wanderer => wanderer.caption())
   var width = max(widest(names, name_font), widest(captions, small_font))
-  for listing in summary.wanderers.flat_map(wanderer => card_listings(summary, wanderer)) {
+  for listing in summary.wanderers.flat_map(wanderer => box_listings(summary, wanderer)) {
     width = max(width, listing.width())
   }
 
-  card_indent(summary) + width + card_padding
+  box_indent(summary) + width + box_padding
 }
 
-// Each card is a little below the average of its homes, or lower if another card is there, so that
+// Each box is a little below the average of its homes, or lower if another box is there, so that
 // its lines tend to slant across the branches.
-fn place_cards(summary: Summary, branches: [Branch], width: Int) -> List<Card> {
-  var cards = summary.wanderers.map(wanderer => {
-    height = (wanderer.members.count() + 1) * card_line_height
-      + card_padding
-      + card_listings(summary, wanderer).sum(listing => listing.height())
+fn place_boxes(summary: Summary, branches: [Branch], width: Int) -> List<SpecimenBox> {
+  var boxes = summary.wanderers.map(wanderer => {
+    height = (wanderer.members.count() + 1) * box_line_height
+      + box_padding
+      + box_listings(summary, wanderer).sum(listing => listing.height())
     middle =
       wanderer.homes.sum(home => branches[home.place.node].y * home.count) / summary.tree_count
-    Card { top: middle + 2 * row_height - height / 2, width, height }
+    SpecimenBox { top: middle + 2 * row_height - height / 2, width, height }
   })
 
   var free = 0
-  for position, index in List.filled_by(cards.size, at => at).sorted_by(at => cards[at].top) {
-    edit card = cards[index]
-    card.top = max(card.top, free)
-    if has_letters(summary) { card.letter = letter_at(position) }
-    free = card.top + card.height + card_gap
+  for position, index in List.filled_by(boxes.size, at => at).sorted_by(at => boxes[at].top) {
+    edit box = boxes[index]
+    box.top = max(box.top, free)
+    if has_letters(summary) { box.letter = letter_at(position) }
+    free = box.top + box.height + box_gap
   }
 
-  cards
+  boxes
 }

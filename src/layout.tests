@@ -17,24 +17,24 @@ test "branches meet their forks, and never cross" (sample: Sample) {
   }
 }
 
-test "each home has a marker on its own branch, and nothing overlaps" (sample: Sample) {
+test "each home has a badge on its own branch, and nothing overlaps" (sample: Sample) {
   trees = forest_of(Sample { ..sample, moving: 4 }.written())
   summary = Summary.of(trees, 50, group_of(trees, "BDF"))
   placed = Layout.of(summary)
-  expect placed.markers.size == summary.wanderers.sum(wanderer => wanderer.homes.size)
-  for at, marker in placed.markers {
-    branch = placed.branches[marker.home.place.node]
-    expect marker.y == branch.y and branch.left < marker.x <= branch.right
-    expect placed.markers[..at].all(
-      other => (other.x - marker.x).abs() >= marker_width(summary)
-        or (other.y - marker.y).abs() >= marker_height
+  expect placed.badges.size == summary.wanderers.sum(wanderer => wanderer.homes.size)
+  for at, badge in placed.badges {
+    branch = placed.branches[badge.home.place.node]
+    expect badge.y == branch.y and branch.left < badge.x <= branch.right
+    expect placed.badges[..at].all(
+      other => (other.x - badge.x).abs() >= badge_width(summary)
+        or (other.y - badge.y).abs() >= badge_height
     )
   }
 
-  for at, card in placed.cards {
-    expect card.top >= 0 and card.top + card.height <= placed.height
-    expect placed.cards[..at].all(
-      other => other.top + other.height < card.top or card.top + card.height < other.top
+  for at, box in placed.boxes {
+    expect box.top >= 0 and box.top + box.height <= placed.height
+    expect placed.boxes[..at].all(
+      other => other.top + other.height < box.top or box.top + box.height < other.top
     )
   }
 }

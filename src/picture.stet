@@ -1,8 +1,8 @@
 // Draws a summary as an SVG image. It uses no stylesheet, which some drawing programs would drop.
 import markup
 import ./layout {
-  Branch, Layout, Listing, card_line_height, card_padding, clade_font, listing_gap, listing_indent,
-  listing_line_height, marker_height, name_font, name_gap, small_font, text_width,
+  Branch, Layout, Listing, box_line_height, box_padding, clade_font, listing_gap, listing_indent,
+  listing_line_height, badge_height, name_font, name_gap, small_font, text_width,
 }
 import ./summary { Summary }
 
@@ -39,8 +39,8 @@ pub fn draw(summary: Summary) -> Text {
     {dashed_lines(summary, placed)}
     {tree_lines(summary, placed.branches)}
     {tree_labels(summary, placed.branches)}
-    {markers(summary, placed)}
-    {cards(summary, placed)}{clade_layers(summary, placed)}
+    {badges(summary, placed)}
+    {boxes(summary, placed)}{clade_layers(summary, placed)}
     </g>
     </svg>
 
@@ -50,7 +50,7 @@ pub fn draw(summary: Summary) -> Text {
 
 fn legend(summary: Summary, placed: Layout) -> List<Text> {
   var notes = summary.notes()
-  if not placed.cards.is_empty() {
+  if not placed.boxes.is_empty() {
     notes.push(
       "Dashed lines lead to a specimen's possible homes. A badge is how many trees put it there."
     )
@@ -60,7 +60,7 @@ fn legend(summary: Summary, placed: Layout) -> List<Text> {
     notes.push("Colours repeat, so each box has a letter, which its badges show before the count.")
   }
 
-  if placed.markers.any(marker => marker.home.place.attachment is :within) {
+  if placed.badges.any(badge => badge.home.place.attachment is :within) {
     notes.push("A hollow badge means somewhere inside that fork, but on no branch that's drawn.")
   }
 
@@ -77,7 +77,7 @@ fn legend(summary: Summary, placed: Layout) -> List<Text> {
     )
   }
 
-  if not placed.cards.is_empty() {
+  if not placed.boxes.is_empty() {
     notes.push(
       "In a specimen's box, a clade's number is how many trees put the specimen in that clade."
     )
@@ -148,13 +148,13 @@ fn color_of(wanderer: Size) -> Str { specimen_colors[wanderer % specimen_colors.
 // an angle.
 fn dashed_lines(summary: Summary, placed: Layout) -> Html {
   var lines = List<Html>()
-  for marker in placed.markers {
-    card = placed.cards[marker.wanderer]
-    (x, y) = (card.width, card.top + card.height / 2)
-    controls = "{(x + marker.x) / 2} {y} {marker.x - bow} {marker.y + bow}"
-    strength = (F64(marker.home.count) / F64(summary.tree_count)).sqrt()
+  for badge in placed.badges {
+    box = placed.boxes[badge.wanderer]
+    (x, y) = (box.width, box.top + box.height / 2)
+    controls = "{(x + badge.x) / 2} {y} {badge.x - bow} {badge.y + bow}"
+    strength = (F64(badge.home.count) / F64(summary.tree_count)).sqrt()
     lines.push("""
-      <path d="M{x} {y}C{controls} {marker.x} {marker.y}" stroke="{color_of(marker.wanderer)}"
+      <path d="M{x} {y}C{controls} {badge.x} {badge.y}" stroke="{color_of(badge.wanderer)}"
         stroke-width="{(0.6 + 2.0 * strength).to_fixed(1)}"
         stroke-opacity="{(0.3 + 0.7 * strength).to_fixed(2)}"/>
 
@@ -167,56 +167,56 @@ fn dashed_lines(summary: Summary, placed: Layout) -> Html {
     """
 }
 
-fn markers(summary: Summary, placed: Layout) -> Html {
-  width = layout.marker_width(summary)
-  var badges = List<Html>()
-  for marker in placed.markers {
-    names = summary.names_in(summary.wanderers[marker.wanderer].members).join(" and ")
-    color = color_of(marker.wanderer)
-    (fill, text_color) = match marker.home.place.attachment {
+fn badges(summary: Summary, placed: Layout) -> Html {
+  width = layout.badge_width(summary)
+  var parts = List<Html>()
+  for badge in placed.badges {
+    names = summary.names_in(summary.wanderers[badge.wanderer].members).join(" and ")
+    color = color_of(badge.wanderer)
+    (fill, text_color) = match badge.home.place.attachment {
       :beside => (color, paper)
       :within => (paper, color)
     }
 
-    letter = placed.cards[marker.wanderer].letter.map(text => "{text} ") else ""
-    badges.push("""
-      <rect x="{marker.x - width / 2}" y="{marker.y - marker_height / 2}" width="{width}"
-        height="{marker_height}" rx="{marker_height / 2}" fill="{fill}" stroke="{color}">
-      <title>{names}: {summary.describe(marker.home.place)}</title></rect>
-      <text x="{marker.x}" y="{marker.y + 4}" fill="{text_color}"
-        pointer-events="none">{letter}{marker.home.count}</text>
+    letter = placed.boxes[badge.wanderer].letter.map(text => "{text} ") else ""
+    parts.push("""
+      <rect x="{badge.x - width / 2}" y="{badge.y - badge_height / 2}" width="{width}"
+        height="{badge_height}" rx="{badge_height / 2}" fill="{fill}" stroke="{color}">
+      <title>{names}: {summary.describe(badge.home.place)}</title></rect>
+      <text x="{badge.x}" y="{badge.y + 4}" fill="{text_color}"
+        pointer-events="none">{letter}{badge.home.count}</text>
 
       """)
   }
 
   """
     <g id="homes" font-size="{small_font}" font-weight="bold" text-anchor="middle">
-    {badges}</g>
+    {parts}</g>
     """
 }
 
-fn cards(summary: Summary, placed: Layout) -> Html {
-  indent = layout.card_indent(summary)
+fn boxes(summary: Summary, placed: Layout) -> Html {
+  indent = layout.box_indent(summary)
   var parts = List<Html>()
-  for index, card in placed.cards {
+  for index, box in placed.boxes {
     wanderer = summary.wanderers[index]
     parts.push("""
-      <rect y="{card.top}" width="{card.width}" height="{card.height}" rx="6"
+      <rect y="{box.top}" width="{box.width}" height="{box.height}" rx="6"
         fill="{color_of(index)}"/>
 
       """)
 
-    var y = card.top + card_line_height + 1
-    if card.letter is some(letter) {
+    var y = box.top + box_line_height + 1
+    if box.letter is some(letter) {
       parts.push("""
-        <text x="{card_padding}" y="{y}" font-weight="bold" font-style="normal">{letter}</text>
+        <text x="{box_padding}" y="{y}" font-weight="bold" font-style="normal">{letter}</text>
 
         """)
     }
 
     for name in summary.names_in(wanderer.members) {
       parts.push(label(indent, y, name))
-      y += card_line_height
+      y += box_line_height
     }
 
     parts.push("""
@@ -242,7 +242,7 @@ fn clade_layers(summary: Summary, placed: Layout) -> Html {
     <g id="clades" font-size="{clade_font}" fill="{ink}">
     {clade_labels(summary, placed.branches)}</g>
     <g id="specimen-clades" font-size="{clade_font}" fill="{paper}">
-    {card_lists(summary, placed)}</g>
+    {box_lists(summary, placed)}</g>
     <g id="unplaced" font-size="{clade_font}" fill="{ink}">
     {unplaced}</g>
     """
@@ -264,12 +264,12 @@ fn clade_labels(summary: Summary, branches: [Branch]) -> List<Html> {
   labels
 }
 
-fn card_lists(summary: Summary, placed: Layout) -> List<Html> {
+fn box_lists(summary: Summary, placed: Layout) -> List<Html> {
   var lists = List<Html>()
   for index, wanderer in summary.wanderers {
-    var top = placed.cards[index].top + (wanderer.members.count() + 1) * card_line_height
-    for listing in layout.card_listings(summary, wanderer) {
-      lists.push(list(layout.card_indent(summary), top, listing))
+    var top = placed.boxes[index].top + (wanderer.members.count() + 1) * box_line_height
+    for listing in layout.box_listings(summary, wanderer) {
+      lists.push(list(layout.box_indent(summary), top, listing))
       top += listing.height()
     }
   }

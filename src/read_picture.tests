@@ -127,7 +127,7 @@ pub fn read_picture(image: Str) -> Diagram {
     letter = if count is none { "" } else { before }
     box = only(
       boxes.filter(
-        box => box.card.attribute("fill") == badge.attribute("stroke") and box.letter == letter
+        box => box.rect.attribute("fill") == badge.attribute("stroke") and box.letter == letter
       )
     )
     check_dash(dash, box, dashes)
@@ -171,13 +171,11 @@ fn read_lists(lines: [Text]) -> Map<Text, List<Text>> {
 fn specimen_clades(image: Str) -> Map<Text, List<Text>> {
   texts = clade_texts(image, "specimen-clades")
   var clades = Map<Text, List<Text>>()
-  for card in elements(image, "specimens", "rect") {
-    lines = texts.filter(text => card.covers(text.number("x"), text.number("y")))
+  for box in elements(image, "specimens", "rect") {
+    lines = texts.filter(text => box.covers(text.number("x"), text.number("y")))
     for heading, items in read_lists(lines.map(line => line.text)) {
       specimen = heading.trim_prefix("Clades of ")
-      if not texts_on(card, image, "specimens").has(specimen) {
-        panic("a list is in the wrong box")
-      }
+      if not texts_on(box, image, "specimens").has(specimen) { panic("a list is in the wrong box") }
 
       clades[specimen] = items
     }
@@ -238,7 +236,7 @@ pub fn unreadable_texts(image: Str) -> List<Text> {
   }
 
   page = page_area(image)
-  cards = elements(image, "specimens", "rect").map(card => card.area())
+  boxes = elements(image, "specimens", "rect").map(box => box.area())
   obstacles = elements(image, "homes", "rect").map(badge => badge.area())
     + elements(image, "branches", "path").flat_map(path => Line.of(path).areas())
   texts
@@ -246,7 +244,7 @@ pub fn unreadable_texts(image: Str) -> List<Text> {
       ((_, area)) => not page.holds(area)
         or texts.count(other => other.1.meets(area)) > 1
         or obstacles.any(obstacle => obstacle.meets(area))
-        or cards.any(card => card.meets(area) and not card.holds(area))
+        or boxes.any(box => box.meets(area) and not box.holds(area))
     )
     .map(text => text.0)
 }
@@ -254,7 +252,7 @@ pub fn unreadable_texts(image: Str) -> List<Text> {
 // Lists the texts of the badges that are too small for them, or that touch another badge or a box.
 pub fn unreadable_badges(image: Str) -> List<Text> {
   badges = elements(image, "homes", "rect").map(badge => badge.area())
-  shapes = badges + elements(image, "specimens", "rect").map(card => card.area())
+  shapes = badges + elements(image, "specimens", "rect").map(box => box.area())
   var found = List<Text>()
   for at, text in elements(image, "homes", "text") {
     area = text.text_area(font_size_of(image, "homes"))
@@ -307,34 +305,34 @@ fn texts_on(box: Element, image: Str, layer: Str) -> List<Text> {
 }
 
 // The letter is "" if the box has none.
-type SpecimenBox { card: Element, letter: Text, names: Text, caption: Text }
+type SpecimenBox { rect: Element, letter: Text, names: Text, caption: Text }
 
 // Seven boxes or more have to be lettered from the top down.
 fn read_boxes(image: Str) -> List<SpecimenBox> {
-  cards = elements(image, "specimens", "rect").sorted_by(card => card.number("y"))
+  boxes = elements(image, "specimens", "rect").sorted_by(box => box.number("y"))
   alphabet = split_letters("abcdefghijklmnopqrstuvwxyz")
   letters = alphabet + alphabet.flat_map(first => alphabet.map(second => first + second))
-  List.filled_by(cards.size, at => {
-    var texts = texts_on(cards[at], image, "specimens"), letter = ""
-    if cards.size >= 7 {
+  List.filled_by(boxes.size, at => {
+    var texts = texts_on(boxes[at], image, "specimens"), letter = ""
+    if boxes.size >= 7 {
       letter = texts.remove(0)
       if letter != letters[at] { panic("a box lacks its letter") }
     }
 
     caption = texts.pop() else panic("a box is empty")
-    SpecimenBox { card: cards[at], letter, names: texts.join(""), caption }
+    SpecimenBox { rect: boxes[at], letter, names: texts.join(""), caption }
   })
 }
 
 fn check_dash(dash: Element, box: SpecimenBox, dashes: [Element]) {
   start = dash.numbers("d")
-  if not box.card.covers(start[0], start[1]) { panic("a badge's line comes from another box") }
-  if dash.attribute("stroke") != box.card.attribute("fill") {
+  if not box.rect.covers(start[0], start[1]) { panic("a badge's line comes from another box") }
+  if dash.attribute("stroke") != box.rect.attribute("fill") {
     panic("a line isn't in its specimen's color")
   }
 
-  lines_from_card = dashes.count(other => other.numbers("d")[..2] == start[..2])
-  if not box.caption.starts_with("{lines_from_card} possible home") {
-    panic("a card's caption doesn't count its lines")
+  lines_from_box = dashes.count(other => other.numbers("d")[..2] == start[..2])
+  if not box.caption.starts_with("{lines_from_box} possible home") {
+    panic("a box's caption doesn't count its lines")
   }
 }
