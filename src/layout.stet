@@ -2,6 +2,7 @@
 import unicode
 import ./homes { Home, Wanderer }
 import ./ladder { Ladder, NodeId }
+import ./palette { specimen_colors }
 import ./summary { Summary }
 
 pub const name_font = 14
@@ -9,16 +10,18 @@ pub const small_font = 11
 pub const clade_font = 12
 pub const name_gap = 7  // between a branch's tip and its name
 pub const badge_height = 16
-pub const box_padding = 10
-pub const box_line_height = 18
-pub const listing_line_height = 16
-pub const listing_gap = 6  // above a listing
-pub const listing_indent = 10
 const row_height = 28
 const badge_gap = 4
+const box_padding = 10
+const box_line_height = 18
 const box_gap = 14
-const gutter = 50                     // between the boxes and the tree
-const most_boxes_without_letters = 6  // The picture has this many colors.
+const listing_line_height = 16
+const listing_gap = 6  // above a listing
+const listing_indent = 10
+const gutter = 50  // between the boxes and the tree
+
+// A line of text, and where its baseline begins.
+pub data Label { x: Int, baseline: Int, text: Text }
 
 // The horizontal line that leads to a node. A fork or a name is at its right end.
 pub data Branch { left: Int, right: Int, y: Int }
@@ -26,18 +29,26 @@ pub data Branch { left: Int, right: Int, y: Int }
 // The count at one of a wanderer's homes, and its center.
 pub data Badge { wanderer: Size, home: Home, x: Int, y: Int }
 
-// It has a wanderer's names. Boxes are left of the root, so their lines cross no species'
-// name.
-pub data SpecimenBox { top: Int, width: Int, height: Int, letter: Text? = none }
+// A wanderer's names, with a caption and any clades below them. The labels' baselines count from
+// the box's top. Boxes are left of the root, so their lines cross no species' name.
+pub data SpecimenBox {
+  top: Int = 0,
+  width: Int,
+  height: Int,
+  letter: Label? = none,
+  names: List<Label>,
+  caption: Label,
+  clades: List<Label>,
+}
 
 // A heading with clades below it.
-pub data Listing { heading: Text, items: List<Text> }
+data Listing { heading: Text, items: List<Text> }
 
 pub data Layout {
   branches: List<Branch>,    // one for each of the ladder's nodes
   boxes: List<SpecimenBox>,  // one for each wanderer
   badges: List<Badge>,
-  footer_top: Int,  // where any unplaced clades are listed, clear of the dashed lines
+  unplaced: List<Label>,  // below the tree, clear of the dashed lines
   width: Int,
   height: Int,
 }
@@ -63,10 +74,21 @@ fn Listing.width(self) -> Int {
   max(clade_width(@heading), @items.map(item => listing_indent + clade_width(item)).max() else 0)
 }
 
-pub fn Listing.height(self) -> Int { listing_gap + (@items.size + 1) * listing_line_height }
+fn Listing.height(self) -> Int { listing_gap + (@items.size + 1) * listing_line_height }
+
+fn Listing.labels(self, x: Int, top: Int) -> List<Label> {
+  var baseline = top + listing_gap + listing_line_height
+  var labels: List<Label> = [Label { x, baseline, text: @heading }]
+  for item in @items {
+    baseline += listing_line_height
+    labels.push(Label { x: x + listing_indent, baseline, text: item })
+  }
+
+  labels
+}
 
 // What a box says below its caption.
-pub fn box_listings(summary: Summary, wanderer: Wanderer) -> List<Listing> {
+fn box_listings(summary: Summary, wanderer: Wanderer) -> List<Listing> {
   if summary.clades is none { return [] }
   wanderer.members.members().map(specimen => {
     items = summary.clades_of(specimen)
@@ -78,12 +100,12 @@ pub fn box_listings(summary: Summary, wanderer: Wanderer) -> List<Listing> {
   })
 }
 
-pub fn footer(summary: Summary) -> Listing? {
+fn footer(summary: Summary) -> Listing? {
   items = summary.unplaced_clades()
   if items.is_empty() { none } else { Listing { heading: "Not placed:", items } }
 }
 
-pub fn has_letters(summary: Summary) -> Bool { summary.wanderers.size > most_boxes_without_letters }
+pub fn has_letters(summary: Summary) -> Bool { summary.wanderers.size > specimen_colors.size }
 
 // Counts from 0, as a to z, then aa, ab and so on.
 fn letter_at(position: Size) -> Text {
@@ -97,9 +119,6 @@ fn letter_room(summary: Summary, font_size: Int) -> Int {
   text_width("m".repeat(letter_at(summary.wanderers.size - 1).size) + " ", font_size)
 }
 
-// Returns how far into a box its texts begin, which is past any letter.
-pub fn box_indent(summary: Summary) -> Int { box_padding + letter_room(summary, name_font) }
-
 // There's room for the largest possible count.
 fn count_width(summary: Summary) -> Int { text_width("{summary.tree_count}", small_font) + 10 }
 
@@ -109,13 +128,14 @@ pub fn badge_width(summary: Summary) -> Int {
 
 pub fn Layout.of(summary: Summary) -> Layout {
   residents = homes_by_node(summary)
-  box_width = widest_box(summary)
+  filled = summary.wanderers.map(wanderer => fill_box(summary, wanderer))
+  box_width = filled.map(box => box.width).max() else 0
   branches = place_branches(
     summary,
     residents,
     if summary.wanderers.is_empty() { 0 } else { box_width + gutter },
   )
-  boxes = place_boxes(summary, branches, box_width)
+  boxes = place_boxes(summary, filled, branches, box_width)
 
   species = summary.names_in(summary.ladder.nodes[summary.ladder.root()].members)
   tips = branches[0].right  // The first node is a species.
@@ -123,17 +143,19 @@ pub fn Layout.of(summary: Summary) -> Layout {
   for box in boxes { height = max(height, box.top + box.height) }
 
   var width = tips + name_gap + widest(species, name_font)
-  footer_top = height + row_height / 2
+  var unplaced = List<Label>()
   if footer(summary) is some(listing) {
+    top = height + row_height / 2
+    unplaced = listing.labels(0, top)
     width = max(width, listing.width())
-    height = footer_top + listing.height()
+    height = top + listing.height()
   }
 
   Layout {
     badges: place_badges(residents, branches, badge_width(summary)),
     branches,
     boxes,
-    footer_top,
+    unplaced,
     width,
     height,
   }
@@ -225,34 +247,60 @@ fn place_badges(residents: [List<Resident>], branches: [Branch], width: Int) -> 
   badges
 }
 
-fn widest_box(summary: Summary) -> Int {
-  names = summary.wanderers.flat_map(wanderer => summary.names_in(wanderer.members))
-  captions = summary.wanderers.map(wanderer => wanderer.caption())
-  var width = max(widest(names, name_font), widest(captions, small_font))
-  for listing in summary.wanderers.flat_map(wanderer => box_listings(summary, wanderer)) {
-    width = max(width, listing.width())
+// Makes a box that's just large enough for its lines, with room for a letter before them.
+fn fill_box(summary: Summary, wanderer: Wanderer) -> SpecimenBox {
+  x = box_padding + letter_room(summary, name_font)
+  specimens = summary.names_in(wanderer.members)
+  var names = List<Label>(), bottom = 0
+  for name in specimens {
+    bottom += box_line_height
+    names.push(Label { x, baseline: bottom + 1, text: name })
   }
 
-  box_indent(summary) + width + box_padding
+  bottom += box_line_height
+  caption = Label { x, baseline: bottom, text: wanderer.caption() }
+
+  var width = max(widest(specimens, name_font), text_width(caption.text, small_font))
+  var clades = List<Label>()
+  for listing in box_listings(summary, wanderer) {
+    clades += listing.labels(x, bottom)
+    width = max(width, listing.width())
+    bottom += listing.height()
+  }
+
+  SpecimenBox {
+    width: x + width + box_padding,
+    height: bottom + box_padding,
+    names,
+    caption,
+    clades,
+  }
 }
 
 // Each box is a little below the average of its homes, or lower if another box is there, so that
 // its lines tend to slant across the branches.
-fn place_boxes(summary: Summary, branches: [Branch], width: Int) -> List<SpecimenBox> {
-  var boxes = summary.wanderers.map(wanderer => {
-    height = (wanderer.members.count() + 1) * box_line_height
-      + box_padding
-      + box_listings(summary, wanderer).sum(listing => listing.height())
+fn place_boxes(
+  summary: Summary,
+  take boxes: List<SpecimenBox>,
+  branches: [Branch],
+  width: Int,
+) -> List<SpecimenBox> {
+  for index, wanderer in summary.wanderers {
+    edit box = boxes[index]
     middle =
       wanderer.homes.sum(home => branches[home.place.node].y * home.count) / summary.tree_count
-    SpecimenBox { top: middle + 2 * row_height - height / 2, width, height }
-  })
+    box.top = middle + 2 * row_height - box.height / 2
+    box.width = width
+  }
 
   var free = 0
   for position, index in List.filled_by(boxes.size, at => at).sorted_by(at => boxes[at].top) {
     edit box = boxes[index]
     box.top = max(box.top, free)
-    if has_letters(summary) { box.letter = letter_at(position) }
+    if has_letters(summary) {
+      box.letter = Label { ..box.names[0], x: box_padding, text: letter_at(position) }
+    }
+
     free = box.top + box.height + box_gap
   }
 

@@ -1,18 +1,10 @@
 // Draws a summary as an SVG image. It uses no stylesheet, which some drawing programs would drop.
 import markup
 import ./layout {
-  Branch, Layout, Listing, box_line_height, box_padding, clade_font, listing_gap, listing_indent,
-  listing_line_height, badge_height, name_font, name_gap, small_font, text_width,
+  Branch, Label, Layout, badge_height, clade_font, name_font, name_gap, small_font, text_width,
 }
+import ./palette { faint_ink, ink, paper, specimen_colors }
 import ./summary { Summary }
-
-const paper = "#fffdf8"
-const ink = "#33302b"
-const faint_ink = "#6b655b"
-
-const specimen_colors: List<Text> = [
-  "#b8431a", "#17679e", "#23784d", "#8a469c", "#8a6a00", "#b02e66",
-]
 
 const margin = 28
 const heading_font = 20
@@ -40,7 +32,7 @@ pub fn draw(summary: Summary) -> Text {
     {tree_lines(summary, placed.branches)}
     {tree_labels(summary, placed.branches)}
     {badges(summary, placed)}
-    {boxes(summary, placed)}{clade_layers(summary, placed)}
+    {boxes(placed)}{clade_layers(summary, placed)}
     </g>
     </svg>
 
@@ -178,7 +170,7 @@ fn badges(summary: Summary, placed: Layout) -> Html {
       :within => (paper, color)
     }
 
-    letter = placed.boxes[badge.wanderer].letter.map(text => "{text} ") else ""
+    letter = placed.boxes[badge.wanderer].letter.map(shown => "{shown.text} ") else ""
     parts.push("""
       <rect x="{badge.x - width / 2}" y="{badge.y - badge_height / 2}" width="{width}"
         height="{badge_height}" rx="{badge_height / 2}" fill="{fill}" stroke="{color}">
@@ -195,33 +187,26 @@ fn badges(summary: Summary, placed: Layout) -> Html {
     """
 }
 
-fn boxes(summary: Summary, placed: Layout) -> Html {
-  indent = layout.box_indent(summary)
+fn boxes(placed: Layout) -> Html {
   var parts = List<Html>()
   for index, box in placed.boxes {
-    wanderer = summary.wanderers[index]
     parts.push("""
       <rect y="{box.top}" width="{box.width}" height="{box.height}" rx="6"
         fill="{color_of(index)}"/>
 
       """)
 
-    var y = box.top + box_line_height + 1
     if box.letter is some(letter) {
       parts.push("""
-        <text x="{box_padding}" y="{y}" font-weight="bold" font-style="normal">{letter}</text>
+        <text x="{letter.x}" y="{box.top + letter.baseline}" font-weight="bold" font-style="normal">{letter.text}</text>
 
         """)
     }
 
-    for name in summary.names_in(wanderer.members) {
-      parts.push(label(indent, y, name))
-      y += box_line_height
-    }
-
+    parts += labels(box.names, box.top)
     parts.push("""
-      <text x="{indent}" y="{y - 1}" font-size="{small_font}"
-        font-style="normal">{wanderer.caption()}</text>
+      <text x="{box.caption.x}" y="{box.top + box.caption.baseline}" font-size="{small_font}"
+        font-style="normal">{box.caption.text}</text>
 
       """)
   }
@@ -235,16 +220,14 @@ fn boxes(summary: Summary, placed: Layout) -> Html {
 fn clade_layers(summary: Summary, placed: Layout) -> Html {
   if summary.clades is none { return "" }
 
-  unplaced: Html =
-    layout.footer(summary).map(listing => list(0, placed.footer_top, listing)) else ""
   """
 
     <g id="clades" font-size="{clade_font}" fill="{ink}">
     {clade_labels(summary, placed.branches)}</g>
     <g id="specimen-clades" font-size="{clade_font}" fill="{paper}">
-    {box_lists(summary, placed)}</g>
+    {placed.boxes.flat_map(box => labels(box.clades, box.top))}</g>
     <g id="unplaced" font-size="{clade_font}" fill="{ink}">
-    {unplaced}</g>
+    {labels(placed.unplaced)}</g>
     """
 }
 
@@ -264,28 +247,9 @@ fn clade_labels(summary: Summary, branches: [Branch]) -> List<Html> {
   labels
 }
 
-fn box_lists(summary: Summary, placed: Layout) -> List<Html> {
-  var lists = List<Html>()
-  for index, wanderer in summary.wanderers {
-    var top = placed.boxes[index].top + (wanderer.members.count() + 1) * box_line_height
-    for listing in layout.box_listings(summary, wanderer) {
-      lists.push(list(layout.box_indent(summary), top, listing))
-      top += listing.height()
-    }
-  }
-
-  lists
-}
-
-fn list(x: Int, top: Int, listing: Listing) -> Html {
-  var baseline = top + listing_gap + listing_line_height
-  var lines: List<Html> = [label(x, baseline, listing.heading)]
-  for item in listing.items {
-    baseline += listing_line_height
-    lines.push(label(x + listing_indent, baseline, item))
-  }
-
-  "{lines}"
+// The baselines count from `top`.
+fn labels(lines: [Label], top: Int = 0) -> List<Html> {
+  lines.map(line => label(line.x, top + line.baseline, line.text))
 }
 
 fn label(x: Int, baseline: Int, text: Str) -> Html {
