@@ -10,7 +10,8 @@ const margin = 28
 const heading_font = 20
 const note_font = 12
 const note_height = 18
-const bow = 56  // how far a dashed line is pulled out of the straight
+const label_lift = 5  // from a branch up to the baseline of its count and clades
+const bow = 56        // how far a dashed line is pulled out of the straight
 
 pub fn draw(summary: Summary) -> Text {
   placed = Layout.of(summary)
@@ -113,7 +114,8 @@ fn tree_labels(summary: Summary, branches: [Branch]) -> Html {
     if summary.ladder.is_leaf(id) {
       names.push(label(branch.right + name_gap, branch.y + 5, summary.names_in(node.members)[0]))
     } else if summary.ladder.is_group(id) {
-      counts.push(count_label(branch.left + layout.count_indent(summary), branch.y - 5, node.count))
+      count = above(branch, layout.count_indent(summary), "{node.count}")
+      counts.push(on_paper(count, small_font, text_width(count.text, small_font)))
     }
   }
 
@@ -125,13 +127,22 @@ fn tree_labels(summary: Summary, branches: [Branch]) -> Html {
     """
 }
 
-// The patch of paper keeps a dashed line from striking the number out.
-fn count_label(x: Int, baseline: Int, count: Int) -> Html {
-  width = text_width("{count}", small_font)
-  """
-    <rect x="{x - 1}" y="{baseline - 10}" width="{width}" height="12" fill="{paper}"/>
-    {label(x, baseline, "{count}")}
-    """
+fn above(branch: Branch, indent: Int, text: Str) -> Label {
+  Label { x: branch.left + indent, baseline: branch.y - label_lift, text }
+}
+
+// Puts a patch of paper behind the text, so that no dashed line strikes it out. `wraps` only breaks
+// a line in the file, which keeps a picture the same to the byte as those that were saved before.
+fn on_paper(line: Label, font_size: Int, width: Int, wraps: Bool = false) -> Html {
+  (ascent, descent) = (font_size - 1, font_size / 4)
+  (x, y, height) = (line.x - 1, line.baseline - ascent, ascent + descent)
+  patch: Html = if wraps {
+    "<rect x=\"{x}\" y=\"{y}\" width=\"{width}\" height=\"{height}\"\n  fill=\"{paper}\"/>"
+  } else {
+    "<rect x=\"{x}\" y=\"{y}\" width=\"{width}\" height=\"{height}\" fill=\"{paper}\"/>"
+  }
+
+  "{patch}\n{label(line.x, line.baseline, line.text)}"
 }
 
 fn color_of(wanderer: Size) -> Str { specimen_colors[wanderer % specimen_colors.size] }
@@ -231,20 +242,15 @@ fn clade_layers(summary: Summary, placed: Layout) -> Html {
     """
 }
 
-// Like a count, each label is on a patch of paper.
 fn clade_labels(summary: Summary, branches: [Branch]) -> List<Html> {
-  var labels = List<Html>()
+  var parts = List<Html>()
   for node, branch in branches {
     text = summary.clade_label(node) else continue
-    (x, baseline) = (branch.left + layout.clade_indent(summary, node), branch.y - 5)
-    labels.push("""
-      <rect x="{x - 1}" y="{baseline - 11}" width="{layout.clade_width(text)}" height="14"
-        fill="{paper}"/>
-      {label(x, baseline, text)}
-      """)
+    names = above(branch, layout.clade_indent(summary, node), text)
+    parts.push(on_paper(names, clade_font, layout.clade_width(text), wraps: true))
   }
 
-  labels
+  parts
 }
 
 // The baselines count from `top`.
