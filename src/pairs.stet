@@ -6,6 +6,7 @@
 // common, and only a few species matter to each.
 import bitset { BitSet }
 import parallel
+import ./census { Census }
 import ./forest { is_informative }
 import ./groups { Group, Species }
 
@@ -23,11 +24,9 @@ type Neighborhood { rank: Size, neighbors: Map<Cut, Size> }
 // Returns each pair whose absence raises the total of the drawn groups' counts, and by more than
 // the sum of what its two species do singly. Each comes with that gain. So where no one species
 // gains anything, these are all the pairs that do.
-pub fn gains(trees_with: Map<Group, BitSet>, species: Group, needed: Int) -> Map<Group, Int> {
-  var entries = trees_with.map((group, trees) => Entry { group, trees })
-  entries.sort_by_int(entry => -entry.trees.count())
-  common_count = entries.count(entry => 4 * entry.trees.count() >= needed)
-  ranking = Ranking { entries, species, species_count: species.count(), needed }
+pub fn gains(census: Census) -> Map<Group, Int> {
+  ranking = Ranking.of(census)
+  common_count = ranking.entries.count(entry => 4 * entry.trees.count() >= census.needed)
 
   var totals = Map<Cut, Int>()
   for effects in parallel.filled_by(common_count, rank => ranking.effects_on(rank)) {
@@ -42,6 +41,13 @@ pub fn gains(trees_with: Map<Group, BitSet>, species: Group, needed: Int) -> Map
   }
 
   found
+}
+
+fn Ranking.of(census: Census) -> Ranking {
+  var entries = census.trees_with.map((group, trees) => Entry { group, trees })
+  entries.sort_by_int(entry => -entry.trees.count())
+  species = census.species
+  Ranking { entries, species, species_count: species.count(), needed: census.needed }
 }
 
 // A cut that isn't among the `effects` has none.

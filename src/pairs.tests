@@ -1,4 +1,3 @@
-import ./consensus { count_needed }
 import ./diagram { clarity }
 import ./samples {
   Model, Sample, forest_of, large_trees, letters, pairs_of, split_letters, threshold_of,
@@ -7,15 +6,8 @@ import ./samples {
 
 fn found_gains(models: [Model], percent: Int) -> Map<Text, Int> {
   trees = forest_of(write_trees(models))
-  var trees_with = Map<Group, BitSet>()
-  for index, tree in trees.trees {
-    for group in tree.groups { trees_with.get_or_insert(group, BitSet.new()).add(index) }
-  }
-
-  needed = count_needed(models.size, threshold_of(percent))
-  Map.of_pairs(
-    gains(trees_with, trees.species, needed).map((pair, gain) => (letters(trees, pair), gain))
-  )
+  census = Census.of(trees, threshold_of(percent))
+  Map.of_pairs(gains(census).map((pair, gain) => (letters(trees, pair), gain)))
 }
 
 // Counts the plain trees afresh for each pair of these species.

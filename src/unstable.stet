@@ -3,17 +3,18 @@
 // A consensus is judged by its clarity, which is the total of the drawn groups' counts. Leaving out
 // a stable species costs a group, while leaving out one that jumps lets groups that differed only
 // by it be counted as one. The search only chooses specimens: what's drawn is counted afresh.
-import bitset { BitSet }
+//
+// Each round tests single species and drawn groups, and tries leaving out the suspects among them.
+// If that gains nothing, it tries the pairs that pairs.stet finds, such as two fossils that trade
+// places.
 import parallel
+import ./census { Census }
 import ./consensus { Threshold }
-import ./forest { Forest, is_informative }
+import ./forest { Forest }
 import ./groups { Group }
 import ./pairs
 
-// Which trees have each group. This is much smaller than the trees, since they share most groups.
-type Census { species: Group, tree_count: Size, needed: Int, trees_with: Map<Group, BitSet> }
-
-// Species that might be left out together, and how much that would raise the clarity and lower the
+// A species or a drawn group, and how much leaving it out would raise the clarity and lower the
 // conflict.
 type Suspect { members: Group, gain: Int, relief: Int }
 
@@ -61,60 +62,60 @@ fn improve(census: Census, aside: Group, limit: Int) -> Group? {
 
   current = census.without(aside)
   room = limit - aside.count()
-  suspects = current.suspects(room)
+  suspects = find_suspects(current, room)
   if suspects.max_by(suspect => suspect.gain) is some(worst) {
-    members = suspects.map(suspect => suspect.members)
-    if clearer_choice(census, aside, worst.members, members, limit) is some(better) {
+    candidates = suspects.map(suspect => suspect.members)
+    if clearer_choice(census, aside, worst.members, candidates, limit) is some(better) {
       return better
     }
   }
 
-  // No one species is worth leaving out. But two that trade places aren't even suspects.
+  // No suspect is worth leaving out. But of two species that trade places, neither is a suspect.
   if room < 2 { return none }
-  blurring = current.blurring_pairs()
+  blurring = blurring_pairs(current)
   clearer_choice(census, aside, try blurring.first(), blurring, limit)
 }
 
 // Specimens that jump across the same branches hide each other: nothing is gained until they're
-// all gone. So besides the worst suspect alone, this tries as many as the limit allows.
+// all gone. So besides the worst candidate alone, this tries as many as the limit allows.
 fn clearer_choice(
   census: Census,
   aside: Group,
   worst: Group,
-  suspects: [Group],
+  candidates: [Group],
   limit: Int,
 ) -> Group? {
   claim if aside.count() <= limit and result is some(better) { better.count() <= limit }
 
   choices = [
     try_leaving_out(census, aside, [worst], limit),
-    try_leaving_out(census, aside, suspects, limit),
+    try_leaving_out(census, aside, candidates, limit),
   ]
   best = try choices.max_by(choice => (census.without(choice).clarity(), -choice.count()))
   if census.without(best).clarity() > census.without(aside).clarity() { best } else { none }
 }
 
-// Leaves out the suspects that fit, in order, and then puts back all that do no harm.
-fn try_leaving_out(census: Census, already: Group, suspects: [Group], limit: Int) -> Group {
+// Leaves out the candidates that fit, in order, and then puts back all that do no harm.
+fn try_leaving_out(census: Census, already: Group, candidates: [Group], limit: Int) -> Group {
   claim if already.count() <= limit { result.count() <= limit }
 
   var aside = already, batches = List<Group>()
-  for suspect in suspects {
-    if aside.has_all(suspect) or aside.union(suspect).count() > limit { continue }
-    batches.push(suspect.without(aside))
-    aside = aside.union(suspect)
+  for candidate in candidates {
+    if aside.has_all(candidate) or aside.union(candidate).count() > limit { continue }
+    batches.push(candidate.without(aside))
+    aside = aside.union(candidate)
   }
 
-  fewer = put_back_harmless(census, aside, batches.reversed())  // The least suspicious go first.
+  fewer = put_back_harmless(census, aside, batches.reversed())  // The last to leave go first.
   proof groups.parts_are_smaller(aside, fewer)
   fewer
 }
 
 // Tries the batches and then each species. Each return can make another harmless, so this repeats.
-fn put_back_harmless(census: Census, suspected: Group, batches: [Group]) -> Group {
-  claim suspected.holds(result)
+fn put_back_harmless(census: Census, left_out: Group, batches: [Group]) -> Group {
+  claim left_out.holds(result)
 
-  var aside = copy suspected
+  var aside = copy left_out
   loop {
     fewer = put_back(census, aside, batches + singles(aside))
     if fewer == aside { return aside }
@@ -143,52 +144,14 @@ fn put_back(census: Census, take aside: Group, batches: [Group]) -> Group {
 
 fn singles(group: Group) -> List<Group> { group.members().map(species => Group.of([species])) }
 
-fn Census.of(trees: Forest, threshold: Threshold) -> Census {
-  var trees_with = Map<Group, BitSet>()
-  for index, tree in trees.trees {
-    for group in tree.groups { trees_with.get_or_insert(group, BitSet.new()).add(index) }
-  }
-
-  tree_count = trees.trees.size
-  Census {
-    species: trees.species,
-    tree_count,
-    needed: consensus.count_needed(tree_count, threshold),
-    trees_with,
-  }
-}
-
-fn Census.without(self, removed: Group) -> Census {
-  species = @species.without(removed)
-  species_count = species.count()
-  var trees_with = Map<Group, BitSet>()
-  for group, trees in @trees_with {
-    rest = group.without(removed)
-    if is_informative(rest, species_count) {
-      trees_with.get_or_insert(rest, BitSet.new()).add_all(trees)
-    }
-  }
-
-  Census { species, tree_count: @tree_count, needed: @needed, trees_with }
-}
-
-fn Census.counts(self) -> List<Int> { @trees_with.map((_, trees) => trees.count()) }
-
-fn Census.clarity(self) -> Int { @counts().filter(count => count >= @needed).sum() }
-
-// Adds up, for each group, the pairs of trees that disagree about it.
-fn Census.conflict(self) -> Int { @counts().sum(count => count * (@tree_count - count)) }
-
 // Tests each species, and each drawn group of at most `room` species, which may jump as a whole.
 // Returns those that cause conflict, beginning with the most for each species.
-fn Census.suspects(self, room: Int) -> List<Suspect> {
-  drawn =
-    @trees_with.filter_map((group, trees) => if trees.count() >= @needed { group } else { none })
-  candidates = (singles(@species) + drawn).filter(group => group.count() <= room)
-  clarity = @clarity()
-  conflict = @conflict()
-  tested = parallel.map(candidates, members => {
-    rest = @without(members)
+fn find_suspects(census: Census, room: Int) -> List<Suspect> {
+  fitting = (singles(census.species) + census.drawn_groups()).filter(group => group.count() <= room)
+  clarity = census.clarity()
+  conflict = census.conflict()
+  tested = parallel.map(fitting, members => {
+    rest = census.without(members)
     Suspect { members, gain: rest.clarity() - clarity, relief: conflict - rest.conflict() }
   })
 
@@ -199,7 +162,7 @@ fn Census.suspects(self, room: Int) -> List<Suspect> {
 }
 
 // The pair that gains the most is first. Ties go by the members, as for suspects.
-fn Census.blurring_pairs(self) -> List<Group> {
-  gains = pairs.gains(@trees_with, @species, @needed)
+fn blurring_pairs(census: Census) -> List<Group> {
+  gains = pairs.gains(census)
   gains.keys().sorted_by(pair => (-gains[pair], pair))
 }

@@ -98,10 +98,10 @@ test "whatever is suspected, only those that blur the result stay out" (
   choice: u32,
 ) {
   trees = forest_of(sample.written())
-  suspects = singles(group_of(trees, sample.some_species(choice)))
+  candidates = singles(group_of(trees, sample.some_species(choice)))
   percent = each(50, 100)
   census = Census.of(trees, threshold_of(percent))
-  aside = letters(trees, try_leaving_out(census, Group.of([]), suspects, suspects.size))
+  aside = letters(trees, try_leaving_out(census, Group.of([]), candidates, candidates.size))
   for name in aside.chars {
     expect clarity(sample.models(), aside.replace("{name}", ""), percent)
       < clarity(sample.models(), aside, percent)
@@ -113,8 +113,8 @@ test "putting one specimen back can make another harmless" {
     (((A,B),E),(D,(F,C))); (((B,E),(D,A)),(C,F)); (((F,C),B),(A,(D,E)));
     (((B,C),D),(E,(F,A))); (((E,(A,F)),C),(B,D));
     """)
-  suspects = singles(group_of(trees, "CDF"))
-  expect try_leaving_out(Census.of(trees, 50), Group.of([]), suspects, 3) == Group.of([])
+  candidates = singles(group_of(trees, "CDF"))
+  expect try_leaving_out(Census.of(trees, 50), Group.of([]), candidates, 3) == Group.of([])
 }
 
 test "putting back by halves is the same as one at a time" (
