@@ -21,6 +21,12 @@ type Cut = List<Species>
 // A group's rank, and the ranks of the groups that merge with it when all of a cut's species go.
 type Neighborhood { rank: Size, neighbors: Map<Cut, Size> }
 
+// What cuts add to the total of the drawn groups' counts. One that isn't listed adds nothing.
+type Effects {
+  alone: Map<Species, Int> = Map(),  // a species' whole effect
+  extra: Map<Cut, Int> = Map(),      // a pair's effect, beyond the sum of its two species' alone
+}
+
 // Returns each pair whose absence raises the total of the drawn groups' counts, and by more than
 // the sum of what its two species do singly. Each comes with that gain. So where no one species
 // gains anything, these are all the pairs that do.
@@ -28,16 +34,16 @@ pub fn gains(census: Census) -> Map<Group, Int> {
   ranking = Ranking.of(census)
   common_count = ranking.entries.count(entry => 4 * entry.trees.count() >= census.needed)
 
-  var totals = Map<Cut, Int>()
+  var totals = Effects {}
   for effects in parallel.filled_by(common_count, rank => ranking.effects_on(rank)) {
-    for cut, effect in effects { totals.get_or_insert(cut, 0) += effect }
+    totals.add(effects)
   }
 
   var found = Map<Group, Int>()
-  for cut, extra in totals {
-    if cut.size != 2 or extra <= 0 { continue }
-    gain = extra + sum_singly(cut, totals)
-    if gain > 0 { found[Group.of(cut)] = gain }
+  for pair, extra in totals.extra {
+    if extra <= 0 { continue }
+    gain = extra + totals.sum_alone(pair)
+    if gain > 0 { found[Group.of(pair)] = gain }
   }
 
   found
@@ -50,14 +56,17 @@ fn Ranking.of(census: Census) -> Ranking {
   Ranking { entries, species, species_count: species.count(), needed: census.needed }
 }
 
-// A cut that isn't among the `effects` has none.
-fn sum_singly(pair: [Species], effects: Map<Cut, Int>) -> Int {
-  (effects.get(pair[..1]) else 0) + (effects.get(pair[1..]) else 0)
+fn Effects.add(edit self, other: Effects) {
+  for species, effect in other.alone { @alone.get_or_insert(species, 0) += effect }
+  for pair, effect in other.extra { @extra.get_or_insert(pair, 0) += effect }
 }
 
-// Returns what cutting out each species adds to this group's share of the total, and what each pair
-// adds beyond its two species.
-fn Ranking.effects_on(self, rank: Size) -> Map<Cut, Int> {
+fn Effects.sum_alone(self, pair: [Species]) -> Int {
+  pair.sum(species => @alone.get(species) else 0)
+}
+
+// Returns what the cuts do to this one group's share of the total.
+fn Ranking.effects_on(self, rank: Size) -> Effects {
   group = @entries[rank].group
   near = @neighborhood(rank)
 
@@ -70,17 +79,17 @@ fn Ranking.effects_on(self, rank: Size) -> Map<Cut, Int> {
 
   var pairs = Set.of(near.neighbors.keys().filter(cut => cut.size == 2))
   before = @share(near, [])
-  var effects = Map<Cut, Int>()
+  var effects = Effects {}
   for one in pivots {
-    effects[[one]] = @share(near, [one]) - before
+    effects.alone[one] = @share(near, [one]) - before
     for other in pivots {
       if one < other { pairs.add([one, other]) }
     }
   }
 
   for pair in pairs {
-    extra = @share(near, pair) - before - sum_singly(pair, effects)
-    if extra != 0 { effects[pair] = extra }
+    extra = @share(near, pair) - before - effects.sum_alone(pair)
+    if extra != 0 { effects.extra[pair] = extra }
   }
 
   effects
@@ -105,6 +114,8 @@ fn Ranking.share(self, near: Neighborhood, cut: [Species]) -> Int {
   entry = @entries[near.rank]
   if not is_informative(entry.group.without(Group.of(cut)), @species_count - cut.size) { return 0 }
 
+  // It merges with each neighbor that differs from it by the cut's first species, its last or both.
+  // For a cut of one species those are the same neighbor, whose trees still count once.
   var trees = copy entry.trees
   for part in [cut.first_items(1), cut.last_items(1), cut] {
     rank = near.neighbors.get(part) else continue
