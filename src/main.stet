@@ -7,12 +7,14 @@ import ./consensus { Threshold }
 import ./definitions { Definition }
 import ./forest { Forest }
 import ./groups { Group, Species }
-import ./newick
+import ./newick { WrittenTree }
 import ./nexus
 import ./picture
 import ./report
 import ./summary { Summary }
 import ./unstable
+
+part rules
 
 // Combines competing evolutionary trees into one diagram of the groups that they agree on.
 data Options {
@@ -64,110 +66,49 @@ fn Misuse.message(self) -> Text {
   }
 }
 
-spec fn is_among(species: Species, typed: [Text], names: [Text]) -> Bool {
-  any name in typed { forest.means(name, species, names) }
-}
-
+// The claims follow the steps in order, and rules.stet defines their terms.
 fn run(options: Options) {
-  // What's shown comes from all the trees that were read, at the threshold that was asked for.
   claim before Forest.of(written, outgroup) {
-    outgroup == options.outgroup and any read_trees(_) returned read { written == read }
+    are_all_that_were_read(written) and outgroup == options.outgroup
   }
 
-  claim before Summary.of(counted, threshold, _, _) {
-    threshold == options.threshold
-      and any Forest.of(_, _) returned read { identical(counted, read) }
+  claim before unstable.find(searched, threshold) {
+    not options.no_search
+      and lacks_just_the_named(searched, options)
+      and threshold == options.threshold
   }
 
-  // Each named specimen is shown apart, and without the search no other is.
-  claim before Summary.of(counted, _, apart, _) {
-    (every name in options.specimens {
-      any species: Species {
-        apart.has(species) and forest.means(name, species, counted.names)
-      }
-    })
-      and every species: Species {
-        if options.no_search and apart.has(species) {
-          any name in options.specimens { forest.means(name, species, counted.names) }
-        }
-      }
+  claim before Summary.of(counted, threshold, apart, given) {
+    is_whole_forest(counted)
+      and threshold == options.threshold
+      and named_are_apart(apart, options, counted)
+      and kept_stay_in(apart, options, counted)
+      and only_named_or_found_leave(apart, options, counted)
+      and found_are_apart(apart, options, counted)
+      and are_the_clades_asked_for(given, options, counted)
   }
 
-  // Each kept species is one of the trees', and is never shown apart.
-  claim before Summary.of(counted, _, apart, _) {
-    every name in options.kept {
-      any species: Species {
-        forest.means(name, species, counted.names)
-          and counted.species.has(species)
-          and not apart.has(species)
-      }
-    }
-  }
-
-  // The search is given the trees without just the named specimens, whatever is kept.
-  claim before unstable.find(searched, _) {
-    any Forest.without(whole, removed) returned rest {
-      identical(searched, rest)
-        and (any Forest.of(_, _) returned read { identical(whole, read) })
-        and every species: Species {
-          removed.has(species) == is_among(species, options.specimens, whole.names)
-        }
-    }
-  }
-
-  // No other species leaves in a kept one's place.
-  claim before Summary.of(counted, _, apart, _) {
-    options.no_search or any unstable.find(_, _) returned found {
-      every species: Species {
-        if apart.has(species) and not found.has(species) {
-          is_among(species, options.specimens, counted.names)
-        }
-      }
-    }
-  }
-
-  // Unless the search found a kept species, all that it found are shown apart.
-  claim before Summary.of(counted, _, apart, _) {
-    options.no_search or any unstable.find(_, _) returned found {
-      apart.holds(found) or any species: Species {
-        found.has(species) and is_among(species, options.kept, counted.names)
-      }
-    }
-  }
-
-  // The clades are those that were read from the file that was asked for.
-  claim before Summary.of(counted, _, _, given) {
-    match options.clades {
-      none => given is none
-      some(asked) => any read_clades(file, names) returned read {
-        identical(file, asked) and names == counted.names and given == read
-      }
-    }
-  }
-
-  claim before report.write(shown) {
-    any Summary.of(_, _, _) returned made { identical(shown, made) }
-  }
-
-  claim before picture.draw(shown) {
-    any Summary.of(_, _, _) returned made { identical(shown, made) }
-  }
-
-  claim before unstable.find(_, threshold) {
-    threshold == options.threshold and not options.no_search
-  }
-
-  // The warning comes once the result is out, and counts among all the trees that were read.
+  claim before report.write(shown) { was_worked_out(shown) }
+  claim before picture.draw(shown) { was_worked_out(shown) }
   claim before warn_of_doubtful_roots(count) {
-    options.outgroup is none
-      and io.save_or_print returned _
-      and any read_trees(_) returned read { count == read.count(tree => tree.has_doubtful_root()) }
+    options.outgroup is none and io.save_or_print returned _ and counts_doubtful_roots(count)
   }
 
   // A refused --out creates no file and changes none.
   claim if fails Misuse(_) { io.save_or_print never called }
   claim never uses files except [files.read, io.save_or_print]
 
+  check_options(options)
+  (trees, doubtful_count) = read_forest(options)
+  (named, kept) = find_named_and_kept(trees, options)
+  defined = options.clades.map(file => read_clades(file, trees.names))
+  aside = choose_specimens(trees, options, named, kept)
+  show(Summary.of(trees, options.threshold, aside, defined), options)
+  if options.outgroup is none and doubtful_count > 0 { warn_of_doubtful_roots(doubtful_count) }
+}
+
+// Refuses or warns of what can be told before the trees are opened.
+fn check_options(options: Options) {
   if other_picture_endings.any(ending => options.out_ends_with(ending)) { fail Misuse.not_svg }
   if options.clades is some(file) and io.stat(file.path()) is some(stat) {
     refuse_to_overwrite(stat, options.out, :output_is_clades)
@@ -177,31 +118,25 @@ fn run(options: Options) {
   if options.threshold < 50 {
     Log.line("fossil-tree: a threshold below 50 percent has no effect")
   }
+}
 
-  // The written trees are large, so they're dropped before the search.
-  (trees, doubtful_count) = {
-    written = read_trees(open_input(options))
-    (Forest.of(written, options.outgroup), written.count(tree => tree.has_doubtful_root()))
+// Also counts the doubtful roots, since the written trees are too large to keep during the search.
+fn read_forest(options: Options) -> (Forest, Int) {
+  written = read_trees(open_input(options))
+  (Forest.of(written, options.outgroup), written.count(tree => tree.has_doubtful_root()))
+}
+
+fn find_named_and_kept(trees: Forest, options: Options) -> (Group, Group) {
+  claim if succeeds {
+    every species: Species {
+      if result.0.has(species) { is_among(species, options.specimens, trees.names) }
+    }
   }
 
   named = Group.of(options.specimens.map(name => trees.find(name)))
   kept = find_kept(trees, options.kept, named)
   if named.has_all(trees.species) { fail Misuse.nothing_left }
-
-  defined = options.clades.map(file => read_clades(file, trees.names))
-  aside = if options.no_search {
-    named
-  } else {
-    // The search isn't told what's kept, so no other species can leave in a kept one's place.
-    searched = trees.without(named)
-    found = unstable.find(searched, options.threshold)
-    named.union(unstable.keeping(searched, options.threshold, found, kept))
-  }
-
-  summary = Summary.of(trees, options.threshold, aside, defined)
-  output = if options.wants_picture() { picture.draw(summary) } else { report.write(summary) }
-  io.save_or_print(options.out?.path(), add => add(output))
-  if options.outgroup is none and doubtful_count > 0 { warn_of_doubtful_roots(doubtful_count) }
+  (named, kept)
 }
 
 // Fails if the trees lack one of the names, or if it's also a `named` specimen.
@@ -229,6 +164,21 @@ fn find_kept(trees: Forest, typed: [Text], named: Group) -> Group {
   }
 
   kept
+}
+
+// Returns the species to show apart.
+fn choose_specimens(trees: Forest, options: Options, named: Group, kept: Group) -> Group {
+  if options.no_search { return named }
+
+  // The search isn't told what's kept, so no other species can leave in a kept one's place.
+  searched = trees.without(named)
+  found = unstable.find(searched, options.threshold)
+  named.union(unstable.keeping(searched, options.threshold, found, kept))
+}
+
+fn show(summary: Summary, options: Options) {
+  output = if options.wants_picture() { picture.draw(summary) } else { report.write(summary) }
+  io.save_or_print(options.out?.path(), add => add(output))
 }
 
 fn warn_of_doubtful_roots(count: Int) {
@@ -262,7 +212,7 @@ fn refuse_to_overwrite(input: io.Stat, out: cli.File?, misuse: Misuse) {
 
 type NotUtf8 {}
 
-fn read_trees(take input: io.Reader) -> List<newick.WrittenTree> {
+fn read_trees(take input: io.Reader) -> List<WrittenTree> {
   contents = input.read_all().into_text() else fail NotUtf8 {}
 
   // Some editors begin a file with this byte-order mark, and several files may have been joined.
