@@ -153,7 +153,8 @@ fn skip_length(edit input: Scanner) {
   if eat(edit input, ":") { skip_number(edit input) }
 }
 
-fn skip_number(edit input: Scanner) {
+// It runs for every branch that has a length, and is measurably slower as a call.
+inline fn skip_number(edit input: Scanner) {
   skip_spaces_and_comments(edit input)
   start = input.offset()
   if tokens.read_word(edit input).to_float() is none {
