@@ -1,16 +1,55 @@
 # Fossil Consensus Family Tree
 
-`fossil-tree` combines competing evolutionary trees into one ladder of the groups that they agree on, with the number of trees behind each group. It finds the specimens that blur the result by jumping between branches, and draws them apart, with dashed lines to their possible homes.
+A study of a new fossil often ends with hundreds of equally plausible evolutionary trees. `fossil-tree` combines them into one tree of the groups that they agree on, and says how many trees are behind each group. It also finds the specimens that blur this result by jumping between branches, and shows each of them apart, with the places where it could belong.
+
+## An example
+
+The file examples/new-find.tre has four trees, which differ only in where they put a new find:
+
+    (((Tyrannosaurus,New_find),Guanlong),(Troodon,Velociraptor));
+    (((Tyrannosaurus,New_find),Guanlong),(Troodon,Velociraptor));
+    ((Tyrannosaurus,Guanlong),((Troodon,New_find),Velociraptor));
+    ((Tyrannosaurus,Guanlong),(Troodon,(Velociraptor,New_find)));
+
+They're written in Newick, a notation in which each pair of parentheses encloses a group of related species, and a semicolon ends a tree. Build the program, and give it the file:
 
     stet build -o tmp/fossil-tree
-    tmp/fossil-tree examples/theropods.nex -o tmp/theropods.svg    # the picture
-    tmp/fossil-tree examples/theropods.nex                         # the same, as text
-    tmp/fossil-tree examples/theropods.nex -t 90 -s New_quarry_specimen --no-search
-    tmp/fossil-tree examples/theropods.nex --keep Isolated_jaw
-    tmp/fossil-tree examples/theropods.nex --clades examples/theropod-clades.txt
-    echo '(((A,X),B),(C,D)); ((A,B),((C,X),D));' | tmp/fossil-tree
+    tmp/fossil-tree examples/new-find.tre
 
-It reads Newick or NEXUS, from a file or standard input. The example's trees are made up.
+It prints this report:
+
+    Consensus of 4 trees of 5 species
+    A group's number is how many trees have it. It needs 3 to be drawn (more than half).
+    The counts leave out 1 specimen. That gives 2 groups, against 0 with every species in.
+
+    [root]
+    ├─ [4]
+    │  ├─ Guanlong
+    │  └─ Tyrannosaurus
+    └─ [4]
+       ├─ Troodon
+       └─ Velociraptor
+
+    Possible homes of New find:
+      2 of 4  beside Tyrannosaurus
+      1 of 4  beside Troodon
+      1 of 4  beside Velociraptor
+
+With the new find in, no group is in more than half the trees. Once it's left out, all four trees agree on two groups. The find is listed below the tree with its *homes*, which are the places where the trees put it. A home reads "beside" a branch if the find's closest relatives are just that branch, and otherwise "somewhere among" the species of the smallest fork that holds them.
+
+Where the trees still disagree, you get a fork with three or more branches. The smaller branches of each fork come first, so that a large tree descends in tidy steps, like a ladder.
+
+To get the same result as a picture, save it under a name that ends in `.svg`:
+
+    tmp/fossil-tree examples/new-find.tre -o tmp/new-find.svg
+
+In the picture, each specimen that's shown apart has a box, with a dashed line to a badge at each of its homes. A solid badge counts the trees that attach the specimen to that branch. A hollow one counts those that put it somewhere inside that fork, on no branch that's drawn. There are six colours, so with seven or more boxes each gets a letter, from the top down: a to z, then aa, ab and so on. Its badges show that letter before the count.
+
+The program also reads NEXUS, the format in which programs such as PAUP* and MrBayes save their trees. A NEXUS file holds Newick trees in a TREES block, and often numbers the species, with their names in a TRANSLATE command or in a TAXA block's TAXLABELS. There are 200 such trees in examples/theropods.nex. The trees in both examples are made up.
+
+## Options
+
+Run it as `fossil-tree [options] [FILE]`. With no file, it reads the trees from standard input.
 
 | Option | Meaning |
 |-|-|
@@ -23,19 +62,19 @@ It reads Newick or NEXUS, from a file or standard input. The example's trees are
 | `--outgroup NAME` | Root every tree on this species. Use it for unrooted trees, since each tree otherwise keeps the root that it was written with. |
 | `--clades FILE` | Name the clades that this file defines, and count how many trees put each specimen in them. |
 
-A group's number counts the trees that have it once the specimens shown apart are cut out. A solid badge counts the trees that attach a specimen to that branch. A hollow one counts those that put it somewhere inside that fork, on no branch that's drawn. There are six colours, so with seven or more boxes each gets a letter, from the top down: a to z, then aa, ab and so on. Its badges show that letter before the count.
+A group's number counts the trees that have it once the specimens shown apart are cut out.
 
 It exits with 1 for a mistake in the trees or the clades, or a name that they lack, and with 2 for a wrong option, a refused `--out`, or a file that it can't read or save.
 
-## Keeping a species
+### Keeping a species
 
 A species that you `--keep` stays at a tip and looks like any other. The groups, counts, homes and clades' names are worked out with it in, which can give lower counts and more many-way forks. The outgroup may be kept. Giving a species to both `--keep` and `--specimen` is refused, with exit code 2.
 
 No other species leaves the tree in its place, and keeping one that wouldn't have been shown apart changes nothing. The other specimens that the search finds are still shown apart, unless leaving one out gains nothing with the kept species in. That happens when the two jump together, or across the same branches. Such a specimen goes back in the tree, so name it with `--specimen` if you want its homes.
 
-## Named clades
+### Named clades
 
-`--clades` reads one definition from each line. These are in examples/theropod-clades.txt:
+A clade is a named branch of the family tree, which is defined by species that it does or doesn't hold. `--clades` reads one definition from each line of a file. These are in examples/theropod-clades.txt:
 
     Coelurosauria = Tyrannosaurus, Archaeopteryx ~ Allosaurus
     Tyrannosauroidea = Tyrannosaurus ~ Gallimimus, Velociraptor
@@ -48,7 +87,7 @@ Without `~`, a clade is the smallest branch that holds all the listed species. W
 
 Blank lines and lines that begin with `#` are skipped. Spaces around names are ignored, and an underscore is a space. A name may be in single quotes, as in Newick, and must be if it holds `=`, `,` or `~`. Each definition needs its own name and at least two species, with none twice. A mistake is reported with its line, and gives no result.
 
-Here are some parts of the example's report:
+Here are some parts of the report from `tmp/fossil-tree examples/theropods.nex --clades examples/theropod-clades.txt`:
 
     └─ [200] = Coelurosauria (188)
        ├─ [200] = Tyrannosauroidea (177)
@@ -73,9 +112,9 @@ A name goes on a branch if enough trees to draw a group give the clade just that
 
 A specimen's clades are counted in each tree, whether they're placed or not. So the new specimen is a tyrannosauroid in 85 of 200 trees, which no sum of its homes gives. The picture shows the same names and numbers.
 
-## Roots
+### Roots
 
-A tree that its file says is unrooted is refused without `--outgroup`.
+An unrooted tree shows how species are connected, but not which of them branched off first. A tree that its file says is unrooted is refused unless you name that species with `--outgroup`.
 
 - A tree's own mark comes first. `[&U]` or NEXUS's UTREE means unrooted, and `[&R]` means rooted. A tree with both kinds is unrooted.
 - A mark goes before the tree's first parenthesis, or between its last one and its semicolon. It may share its comment, as in `[&U,W=1]`: a comment that begins with `&` holds items, split at commas outside braces and double quotes. Capitals and spaces around an item don't matter.
@@ -93,43 +132,30 @@ Many programs write unrooted trees with no mark and three branches at the first 
 - Only the last `--outgroup` counts.
 - TNT's own format isn't read. Save its trees as Newick or NEXUS.
 - Names aren't read from a NEXUS DATA matrix. Numbered species need a TAXA block or TRANSLATE in their file to be shown by name, and are otherwise shown as numbers. Where a TRANSLATE or TAXLABELS applies, a number that they neither stand for nor list as a name is refused. A tree may use only some of the listed species.
-- A TAXA block is refused if its NTAX differs from its number of names, as when a space splits `New specimen` in two. Without NTAX, a split name can't be noticed, and the later species get the wrong names.
+- A TAXA block is refused if its NTAX, which declares how many species it has, differs from its number of names, as when a space splits `New specimen` in two. Without NTAX, a split name can't be noticed, and the later species get the wrong names.
 - Three rare kinds of NEXUS file can also give a numbered species the wrong name. A second TRANSLATE in a block replaces the first, a DATA block's own TAXLABELS is passed over, and a comment inside a name splits it, which only NTAX can show.
 - Joined files whose species have only numbers are matched by number, even if their DATA matrices list the species in different orders.
 - A label on a group is ignored, so a species that's written as one is dropped: `((A,B)C,(D,E));` has no C.
 - The search is meant for hundreds of trees, or a few thousand. On four cores, 500 trees of 200 species took a tenth of a second, and 1,000 noisy trees of 1,000 species took 14 to 22 seconds. It can take a minute or more when many specimens jump among 500 or more species. The search costs the most when trees disagree, and its memory then grows with the square of their number: 20,000 noisy trees of 100 species took 3.4 GB. `--no-search` skips it.
 - Naming takes time in proportion to the trees, species and clades multiplied together. On 1,000 trees, 598 clades of 305 species added 2 seconds, and 999 clades of 1,000 species added 18.
 
-## What's proved
+## What's proved and what's only tested
 
-These rules are proved of every run that gives a result, for any number of species, trees and clades, and whichever specimens are shown apart.
+The proofs start once your files have been read, and stop before the result is printed or drawn. Between those points, these rules are proved of every run that gives a result, whatever its size:
 
-The proofs start once your files have been read, and stop before the result is printed or drawn. Those steps are only tested, so a misread name would give an exact count of the wrong group. It's also only tested that valid trees are accepted, and that the program doesn't crash.
+- **Trees.** Every tree that was read is counted, from its written root or from your outgroup. A tree that was read as unrooted is never counted without an outgroup, and trees that were read with different weights are never counted together.
+- **Groups.** With the specimens shown apart cut out, the result has just the groups that are in more than half the trees and meet the threshold, each with its exact count. It has no other forks but its root.
+- **Species.** Each is at exactly one tip or in exactly one box. Those that you give to `--specimen` are shown apart, and with `--no-search` no others are. Those that you keep stay in the tree, and no other leaves in their place.
+- **Homes.** Each tree gives a specimen one home, at the smallest tip or fork that holds its closest relatives among the species that stay in the tree. Each home's count is exact.
+- **Clades.** A name goes on a branch exactly when enough trees give it that branch's species, and is otherwise listed as not placed. Its count is exact, and so is each specimen's count for it.
 
-- **The trees.** Every tree that was read is counted, and has each species once. Its groups are just those that its parentheses enclose. With an outgroup, they're just the sides of its branches that face away from the outgroup. A tree that was read as unrooted is never counted without an outgroup, and trees that were read with different weights are never counted together.
-- **The names that you type.** The outgroup is the species that you named. Each specimen that you name is shown apart, and with `--no-search` no other is.
-- **The species that you keep** are never shown apart, so each is at a tip. No other species leaves in a kept one's place. If the search finds no kept species, the same specimens are shown apart as without `--keep`. If it finds one, which of its other specimens stay apart is only tested.
-- **The groups.** The specimens shown apart are first cut out of every tree. Of the groups that remain, the consensus has just those that are in more than half the trees and meet the threshold, each with its exact count. No threshold hides one that's in every tree.
-- **The forks.** The consensus has no forks but its root and those groups, and none twice. Each has two or more branches, and each of its species goes to exactly one of them. Any two of the groups stand together in at least one of the trees, with the specimens cut out.
-- **The species.** Each is at exactly one tip or in exactly one specimen's box, and never both.
-- **The homes.** Each tree gives a specimen exactly one home, at the smallest tip or fork that holds its closest relatives in that tree. Other specimens shown apart don't count as relatives. It's "beside" them only if they're a branch both there and in the consensus. Each home's count is exact and above zero, and the counts add up to the number of trees.
-- **The clades' names.** A name goes on a tip, fork or root exactly when enough trees give the clade just that branch's species, with the specimens cut out. It goes on one branch at most, with its exact count. Every other name is listed as not placed.
-- **A specimen's clades** are just those that hold it in some tree. Each count is exactly how many trees put it there with every species in, so neither the threshold nor the other specimens can change it.
-- **Order.** With the same specimens shown apart, the order of the trees or their branches changes no group's count. That the search finds the same specimens in any order is only tested.
-- **The search** is given the threshold that you asked for, and doesn't run with `--no-search`. It takes out fewer than half of the species that you didn't give to `--specimen`, though counting the species for this limit is only tested.
-- **The warning** of doubtful roots comes only without `--outgroup`, and only after the result has been printed or saved. Its number of doubtful trees is exact. That it comes whenever it's due is only tested.
+It's also proved that a run which refuses `--out` creates no file and changes none, and that a warning of doubtful roots has the exact count.
 
-One thing is proved of a refusal: a run that refuses `--out` creates no file and changes none. That it does refuse to overwrite your trees or clades is only tested.
+These things are only tested, by examples and on generated input, much of it against plain models:
 
-## What's only tested
+- Reading the trees and the clades is only tested, including marks, weights and NEXUS's numbers. So a misread name would give an exact count of the wrong group.
+- Which specimens the search finds is only tested, including that it finds the same ones in any order of the trees, and which stay apart when it finds one that you keep. It doesn't try every combination, so a better one may exist.
+- The report and the picture are read back and compared with the models. No test renders the picture, and the width of its text is an estimate.
+- It's only tested that valid input is accepted, that the program doesn't crash, that messages, warnings and exit codes come when they're due, that `--out` spares your inputs, and that a file is saved whole or not at all.
 
-- **Reading the file:** Newick and NEXUS, by examples, with damaged input and on generated trees. That includes what the marks and PROPERTIES say of each tree's root, each tree's weight, the check of NTAX, and the names that NEXUS's numbers stand for. One NEXUS file is tried with a slip at every place, and is always refused or read with all its trees. Two things are proved of it: the pairs of parentheses never cross, and once a TRANSLATE or TAXLABELS has been found for a tree, none of its species is called by a number that they don't list as a name.
-- **Reading the clades,** by examples of each mistake, with damaged input and on generated definitions.
-- **Showing the clades.** On generated trees and definitions, the text and the SVG are read back and compared with a plain model. That covers the order of the names, their use in homes, and that naming changes no choice of specimens. With long names on every fork, no text touches other text, a badge or a branch, or is cut off, going by Helvetica's widths.
-- **Which specimens the search finds,** and that it finds any. Against a plain model, at thresholds from 50 to 100: putting back any one that it found lowers the total of the groups' counts, and taking out one or two more doesn't raise it, while those that are out remain a minority. The generated trees include species that trade places, and what each pair would gain is compared with the model too. The search doesn't try every combination, so a better one may exist.
-- **Which other specimens stay out when the search finds a kept species.** Against a plain model: each is out just if it would blur the result, and they all stay out if each of them would. With `--keep`, the text and the SVG are also read back and compared with the model, and the order of the options changes nothing.
-- **The text and the picture.** The command is run on generated trees, with and without named specimens and an outgroup, and on a few with up to 131 species or 70 trees. Its text and its SVG are read back and compared with the model's ladder, counts, boxes and homes. The SVG is read by position, so a name, count, badge or dashed line on the wrong branch is caught. A badge's box is found by its colour and letter, as in print, with up to 70 specimens. No test renders it, and the width of its text is an estimate.
-- **On generated trees:** that no branches cross, that no badges or boxes overlap, that no name is cut off, that the warning is printed when it's due and changes neither the result nor the exit code, and that reordering branches or trees leaves the output the same to the byte.
-- **By examples:** the wording, the error messages and exit codes, that `--out` spares the trees and the clades, and refuses just the listed endings, and that a file is saved whole or not at all. A script runs the built program on 1,000 trees of 305 species, and on 600 trees in which ten pairs of fossils trade places.
-
-Checked on every run: at least one species stays in the tree.
+That at least one species stays in the tree is checked on every run.

@@ -2,6 +2,33 @@
 import server/scenarios { CommandResult, run_command }
 import ./tool { lacks_species, refusal, shown_apart, with_tool }
 
+const new_find: [u8] = embed "../../examples/new-find.tre"
+
+test "README.md's example gives the report that it shows" with scenarios {
+  expected = """
+    Consensus of 4 trees of 5 species
+    A group's number is how many trees have it. It needs 3 to be drawn (more than half).
+    The counts leave out 1 specimen. That gives 2 groups, against 0 with every species in.
+
+    [root]
+    ├─ [4]
+    │  ├─ Guanlong
+    │  └─ Tyrannosaurus
+    └─ [4]
+       ├─ Troodon
+       └─ Velociraptor
+
+    Possible homes of New find:
+      2 of 4  beside Tyrannosaurus
+      1 of 4  beside Troodon
+      1 of 4  beside Velociraptor
+
+    """
+  with_tool(() => {
+    expect run_command("", input: new_find.utf8_lossy()) == CommandResult { stdout: expected }
+  })
+}
+
 test "a named specimen is shown separately, with its homes" with scenarios {
   expected = """
     └─ [3]
